@@ -1,0 +1,60 @@
+// A counting system: the words that were taught, and the rules that build the other numbers.
+import ./rule { Number, Parts, Rule }
+
+// Rules can send her round in a circle, as in "9 is 10 − 1" with "10 is 9 + 1", so she gives up at
+// this depth. The largest number needs about 130 levels in a language that counts by twos.
+pub const max_levels = 200
+
+// The first rule that covers a number is the one that builds it.
+pub data Grammar { words: Map<Number, Text> = Map(), rules: List<Rule> = [] }
+
+// How a number is built: the rule's position in the grammar, and the parts.
+pub data Step { rule: Size, parts: Parts }
+
+// Adds a rule behind those with larger units, and ahead of the more general ones of its own unit.
+pub fn Grammar.add_rule(edit self, take rule: Rule) {
+  @rules.insert(0, rule)
+  @rules.sort_by(
+    each => (-each.unit, Int(each.operation), -each.bigs.low, each.smalls.high - each.smalls.low)
+  )
+}
+
+// Returns how the rules would build the number, whether or not it has a word of its own.
+pub fn Grammar.step(self, number: Number) -> Step? {
+  // To someone who counts by dozens, 144 is a round number, and never 140 + 4.
+  var is_round = false
+  for at, rule in @rules {
+    is_ruled_out = is_round and rule.operation is :plus | :minus
+    if not is_ruled_out and rule.split(number) is some(parts) { return Step { rule: at, parts } }
+    if number % rule.unit == 0 and rule.operation is :times { is_round = true }
+  }
+
+  none
+}
+
+// Returns what the number is called, or none if it can't be built.
+pub fn Grammar.name(self, number: Number, levels: Int = max_levels) -> Text? {
+  if @words.get(number) is some(word) { return word }
+  @name_by_rule(number, levels)
+}
+
+// Returns what the number would be called if it had no word of its own.
+pub fn Grammar.name_by_rule(self, number: Number, levels: Int = max_levels) -> Text? {
+  if levels <= 0 { return none }
+  step = try @step(number)
+  wording = @rules[step.rule].wording
+  first = try @name(step.parts.get(wording.first), levels - 1)
+  if not wording.speaks_both() { return wording.fill(first, "") }
+  wording.fill(first, try @name(step.parts.get(wording.first.other()), levels - 1))
+}
+
+// Whether the number was taught, and the rules would have come up with the same name.
+pub fn Grammar.explains(self, number: Number) -> Bool {
+  word = @words.get(number) else return false
+  @name_by_rule(number) == word
+}
+
+// The taught numbers whose words simply have to be remembered, in order.
+pub fn Grammar.unexplained(self) -> List<Number> {
+  @words.keys().filter(number => not @explains(number)).sorted()
+}

@@ -1,0 +1,104 @@
+// One rule of a counting system: how it splits a number in two, and how it words the parts.
+
+// The size of a flock.
+pub type Number = Int where it >= 1
+
+pub const largest: Number = Int.max_value()
+
+// The numbers from `low` to `high`, with both included.
+pub data Range { low: Number, high: Number }
+
+pub fn Range.only(number: Number) -> Range { Range { low: number, high: number } }
+pub fn Range.has(self, number: Int) -> Bool { @low <= number <= @high }
+pub fn Range.is_single(self) -> Bool { @low == @high }
+
+// The ways to build a number. The examples have a unit of five. Among rules that have the same
+// unit, the operations are tried in this order.
+pub table Operation | sign: Str {
+  times             | "×"  // 15 is 3 × 5.
+  again             | "+"  // 15 is 10 + 5, with the unit said once more.
+  minus             | "−"  // 14 is 15 − 1.
+  plus              | "+"  // 17 is 15 + 2.
+}
+
+// The two numbers that another is built from. The big one is a multiple of the rule's unit, and in
+// a product it's the unit itself.
+pub data Parts { big: Number, small: Number }
+
+pub type Role = big | small
+
+pub fn Role.other(self) -> Role {
+  if self is :big { :small } else { :big }
+}
+
+pub fn Parts.get(self, role: Role) -> Number {
+  if role is :big { @big } else { @small }
+}
+
+pub fn Parts.of(role: Role, number: Number, other: Number) -> Parts {
+  if role is :big {
+    Parts { big: number, small: other }
+  } else {
+    Parts { big: other, small: number }
+  }
+}
+
+// Returns none if the parts don't make a flock size.
+pub fn Operation.join(self, parts: Parts) -> Number? {
+  match self {
+    :times => Number.of(try parts.big.checked_mul(parts.small))
+    :again | :plus => Number.of(try parts.big.checked_add(parts.small))
+    :minus => Number.of(parts.big - parts.small)
+  }
+}
+
+// Returns none if the number can't be built this way from this unit.
+pub fn Operation.split(self, number: Number, unit: Number) -> Parts? {
+  claim if result is some(parts) { @join(parts) == number }
+
+  rest = number % unit
+  (big, small) = match self {
+    :times if rest == 0 => (Int(unit), number / unit)
+    :again if rest == 0 => (number - unit, Int(unit))
+    :minus if rest > 0 => (try number.checked_add(unit - rest), unit - rest)
+    :plus if rest > 0 => (number - rest, rest)
+    else => return none
+  }
+
+  Parts { big: try Number.of(big), small: try Number.of(small) }
+}
+
+// How the parts' names are put together. If `between` is none, only the first part is spoken, as
+// the four is in "fourteen".
+pub data Wording { before: Text = "", first: Role, between: Text? = none, after: Text = "" }
+
+pub fn Wording.speaks_both(self) -> Bool { @between is not none }
+
+// `second` is ignored if only one part is spoken.
+pub fn Wording.fill(self, first: Str, second: Str) -> Text {
+  between = @between else return "{@before}{first}{@after}"
+  "{@before}{first}{between}{second}{@after}"
+}
+
+// A part that isn't spoken can have only one value, or a listener couldn't tell what it was.
+pub data Rule { operation: Operation, unit: Number, bigs: Range, smalls: Range, wording: Wording }
+  where wording.between is not none
+    or if wording.first is :big { smalls.is_single() } else { bigs.is_single() }
+
+pub fn Rule.range(self, role: Role) -> Range {
+  if role is :big { @bigs } else { @smalls }
+}
+
+// Returns none if the rule doesn't cover the number.
+pub fn Rule.split(self, number: Number) -> Parts? {
+  parts = try @operation.split(number, @unit)
+  if @bigs.has(parts.big) and @smalls.has(parts.small) { parts } else { none }
+}
+
+expect Operation.times.split(15, 5) == Parts { big: 5, small: 3 }
+expect Operation.again.split(15, 5) == Parts { big: 10, small: 5 }
+expect Operation.minus.split(14, 5) == Parts { big: 15, small: 1 }
+expect Operation.plus.split(17, 5) == Parts { big: 15, small: 2 }
+expect Operation.plus.split(3, 5) is none
+expect Operation.again.split(5, 5) is none
+expect Operation.minus.split(largest, 10) is none
