@@ -5,8 +5,10 @@ import ./rule { Number, Parts, Rule }
 // this depth. The largest number needs about 130 levels in a language that counts by twos.
 pub const max_levels = 200
 
+pub type Word = Text where it.size > 0
+
 // The first rule that covers a number is the one that builds it.
-pub data Grammar { words: Map<Number, Text> = Map(), rules: List<Rule> = [] }
+pub data Grammar { words: Map<Number, Word> = Map(), rules: List<Rule> = [] }
 
 // How a number is built: the rule's position in the grammar, and the parts.
 pub data Step { rule: Size, parts: Parts }
