@@ -74,6 +74,9 @@ pub data Wording { before: Text = "", first: Role, between: Text? = none, after:
 
 pub fn Wording.speaks_both(self) -> Bool { @between is not none }
 
+// How much of a name is the wording's own text.
+pub fn Wording.filler_size(self) -> Int { @fill("", "").size }
+
 // `second` is ignored if only one part is spoken.
 pub fn Wording.fill(self, first: Str, second: Str) -> Text {
   between = @between else return "{@before}{first}{@after}"
