@@ -13,6 +13,7 @@ pub data Proposal {
   rule: Rule,
   witnesses: Int,         // how many unexplained words fit its pattern
   witnesses_needed: Int,  // how many it has to explain before she believes it
+  is_bold: Bool,          // whether it reaches as far as its pattern sensibly can
 }
 
 pub const separators = ascii_set(" -")
@@ -65,8 +66,8 @@ fn sums_with(number: Number, part: Number) -> List<(Operation, Role, Parts)> {
   others: List<(Operation, Role, Int?)> = [
     (:times, :small, number / part),
     (:times, :big, number / part),
-    (:again, :small, number - part),
     (:again, :big, number - part),
+    (:again, :small, number - part),
     (:plus, :small, number - part),
     (:plus, :big, number - part),
     (:minus, :small, number.checked_add(part)),
@@ -140,7 +141,11 @@ fn generalize(language: Grammar, pattern: Pattern, witnesses: [Witness]) -> List
   var bigs: List<Range> = [wide_bigs(language, pattern, seen_bigs)]
   var smalls: List<Range> = [wide_smalls(pattern, seen_smalls)]
   if operation is :plus | :minus { bigs.push_unique(seen_bigs) }
-  if operation is :plus { smalls.push_unique(seen_smalls) }
+  if operation is :plus {
+    smalls.push_unique(Range { low: seen_smalls.low, high: unit - 1 })
+    smalls.push_unique(seen_smalls)
+  }
+
   if unspoken is some(only) {
     if wording.first is :big { smalls = [Range.only(only)] } else { bigs = [Range.only(only)] }
   }
@@ -148,10 +153,12 @@ fn generalize(language: Grammar, pattern: Pattern, witnesses: [Witness]) -> List
   var found = List<Proposal>()
   for i, big_range in bigs {
     for j, small_range in smalls {
+      is_bold = i == 0 and j == 0
       found.push(Proposal {
         rule: Rule { operation, unit, bigs: big_range, smalls: small_range, wording },
         witnesses: witnesses.size,
-        witnesses_needed: if is_plain and i == 0 and j == 0 { 1 } else { 2 },
+        witnesses_needed: if is_plain and is_bold { 1 } else { 2 },
+        is_bold,
       })
     }
   }

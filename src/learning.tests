@@ -1,0 +1,92 @@
+import ./languages { english, french, german, japanese, latin, roman, yan_tan }
+
+// Counts from 1 to `last`, and returns the numbers that she didn't guess.
+fn misses(edit language: Grammar, last: Int, name: fn(Int) -> Text) -> List<Int> {
+  var missed = List<Int>()
+  for number in 1..=last {
+    word = name(number)
+    if language.name(number) != word { missed.push(number) }
+    teach(edit language, number, word)
+  }
+
+  missed
+}
+
+fn misses_above(first: Int, last: Int, name: fn(Int) -> Text) -> List<Int> {
+  var language = Grammar {}
+  misses(edit language, last, name).filter(number => number > first)
+}
+
+// In these languages she should miss only new words, irregular ones, and the first sign or two of
+// each rule.
+test "English" {
+  expect misses_above(12, 2200, english)
+    == [13, 14, 15, 16, 18, 20, 21, 30, 40, 50, 60, 70, 80, 100, 101, 200, 1000, 1100, 1200, 2000]
+}
+
+test "Japanese" {
+  expect misses_above(10, 2200, japanese) == [11, 20, 100, 110, 200, 1000, 1100, 2000]
+}
+
+test "Roman numerals" {
+  expect misses_above(0, 1200, roman) == [
+    1, 2, 4, 5, 7, 9, 10, 14, 15, 20, 40, 50, 70, 90, 100, 140, 150, 200, 400, 500, 700, 900, 1000,
+  ]
+}
+
+test "German" {
+  expect misses_above(12, 99, german) == [13, 16, 17, 20, 21, 22, 30, 31, 40, 50, 60, 70]
+}
+
+test "French" {
+  expect misses_above(16, 99, french)
+    == [17, 20, 21, 22, 30, 31, 40, 50, 60, 70, 71, 72, 80, 81, 82]
+}
+
+test "a shepherds' score" { expect misses_above(10, 20, yan_tan) == [11, 15, 16, 20] }
+
+test "Latin falls short of a ten, once she has its word" {
+  var language = Grammar {}
+  _ = misses(edit language, 37, latin)
+  expect language.name(38) is none
+  teach(edit language, 40, "quadraginta")
+  expect language.name(38) == "duodequadraginta"
+  expect language.name(39) == "undequadraginta"
+  expect language.name(47) == "quadraginta septem"
+}
+
+test "a rule goes when the word that it rests on is forgotten" {
+  var language = Grammar {}
+  _ = misses(edit language, 11, japanese)
+  expect language.name(12) == "十二"
+  forget(edit language, 11)
+  expect language.rules == [] and language.name(11) is none
+}
+
+type Lesson = Int where 1 <= it <= 40
+
+table Syllable | text: Str {
+  ka           | "ka"
+  mi           | "mi"
+  a            | "a"
+  gap          | " "
+}
+
+// The words are made of so few syllables that she finds rules in them, mostly by chance.
+test "the rules and the unexplained words are enough to rebuild every lesson" (
+  lessons: List<(Lesson, Syllable, Syllable?, Syllable?)>,
+) {
+  var language = Grammar {}, taught = Map<Int, Text>()
+  for (number, first, second, third) in lessons {
+    word = "{first.text}{second?.text else ""}{third?.text else ""}"
+    teach(edit language, number, word)
+    taught[number] = word
+  }
+
+  remembered = language.words.filter((number, _) => not language.explains(number))
+  written = Grammar { words: remembered, rules: language.rules }
+  for number, word in taught {
+    expect language.name(number) == word
+    expect written.name(number) == word
+  }
+}
