@@ -16,7 +16,8 @@ pub data Proposal {
   is_bold: Bool,          // whether it reaches as far as its pattern sensibly can
 }
 
-pub const separators = ascii_set(" -")
+pub fn starts_with_gap(text: Str) -> Bool { text.starts_with(" ") or text.starts_with("-") }
+pub fn ends_with_gap(text: Str) -> Bool { text.ends_with(" ") or text.ends_with("-") }
 
 // `unexplained` has to be in order.
 pub fn proposals(language: Grammar, unexplained: [Number]) -> List<Proposal> {
@@ -124,8 +125,7 @@ fn wordings(word: Str, first: Role, name: Str, other_name: Text?) -> List<Wordin
 // has both parts, and they stand apart or make up most of it.
 fn is_plain(wording: Wording, word: Str) -> Bool {
   between = wording.between else return false
-  stands_apart = between.trim_start_chars(separators) != between
-    and between.trim_end_chars(separators) != between
+  stands_apart = starts_with_gap(between) and ends_with_gap(between)
   stands_apart or wording.filler_size() * 2 < word.size
 }
 

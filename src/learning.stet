@@ -1,6 +1,7 @@
 // Chooses the rules that explain the most words.
 import ./clues { Proposal }
 import ./grammar { Grammar, Word }
+import ./hunches
 import ./rule { Number, Rule }
 
 // Takes in one word. She keeps a theory that foresaw it, and otherwise thinks again from scratch.
@@ -32,6 +33,7 @@ fn rules_for(words: Map<Number, Word>) -> List<Rule> {
   }
 
   drop_idle_rules(edit language)
+  hunches.add_hunches(edit language)
   language.rules
 }
 

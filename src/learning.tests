@@ -21,16 +21,16 @@ fn misses_above(first: Int, last: Int, name: fn(Int) -> Text) -> List<Int> {
 // each rule.
 test "English" {
   expect misses_above(12, 2200, english)
-    == [13, 14, 15, 16, 18, 20, 21, 30, 40, 50, 60, 70, 80, 100, 101, 200, 1000, 1100, 1200, 2000]
+    == [13, 14, 15, 16, 18, 20, 21, 30, 40, 50, 60, 70, 80, 100, 101, 1000, 1100, 1101, 1200]
 }
 
 test "Japanese" {
-  expect misses_above(10, 2200, japanese) == [11, 20, 100, 110, 200, 1000, 1100, 2000]
+  expect misses_above(10, 2200, japanese) == [11, 20, 100, 1000]
 }
 
 test "Roman numerals" {
   expect misses_above(0, 1200, roman) == [
-    1, 2, 4, 5, 7, 9, 10, 14, 15, 20, 40, 50, 70, 90, 100, 140, 150, 200, 400, 500, 700, 900, 1000,
+    1, 2, 4, 5, 7, 9, 10, 14, 15, 20, 40, 50, 90, 91, 100, 140, 150, 200, 400, 500, 900, 901, 1000,
   ]
 }
 
@@ -89,4 +89,43 @@ test "the rules and the unexplained words are enough to rebuild every lesson" (
     expect language.name(number) == word
     expect written.name(number) == word
   }
+}
+
+table Joint | text: Str {
+  glued     | ""
+  spaced    | " "
+  hyphened  | "-"
+  linked    | " na "
+}
+
+type Base = Int where 3 <= it <= 12
+
+// A language with no exceptions. It has words up to its base, and one for the base's square.
+data Regular { base: Base, sum: Joint, product: Joint, small_first: Bool, multiplier_first: Bool }
+
+fn Regular.name(self, n: Int) -> Text {
+  roots = ["ka", "mi", "su", "lo", "pe", "ru", "ti", "wo", "bi", "ze", "fu", "dy"]
+  square = @base * @base
+  if n <= @base { return roots[n - 1] }
+  if n == square { return "gro" }
+
+  unit = if n > square { square } else { @base }
+  rest = n % unit
+  (a, b, joint, in_order) = if rest == 0 {
+    (n / unit, unit, @product, @multiplier_first)
+  } else {
+    (rest, n - rest, @sum, @small_first)
+  }
+
+  if in_order { @name(a) + joint.text + @name(b) } else { @name(b) + joint.text + @name(a) }
+}
+
+test "she masters a regular language with a handful of corrections" (regular: Regular) {
+  var language = Grammar {}
+  square = regular.base * regular.base
+  missed = misses(edit language, 3 * square, n => regular.name(n))
+  expect missed.count(number => number > regular.base) <= 4
+
+  for number in 1..square * square { expect language.name(number) == regular.name(number) }
+  expect language.name(square * square) is none
 }
