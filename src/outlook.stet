@@ -1,0 +1,91 @@
+// What she can see coming: the words that she'll need, and the names that will clash.
+import ./grammar { Grammar, max_levels }
+import ./rule { Number, Range, Rule, largest }
+
+// How many numbers she counts through when she looks ahead.
+const horizon = 1000
+
+// Two numbers that have the same name.
+pub data Clash { name: Text, first: Number, second: Number }
+
+// Returns the number whose word she should ask for in order to say this one, or none if she can
+// say it already.
+pub fn word_needed(language: Grammar, number: Number) -> Number? {
+  // She asks exactly when she's stuck, and never for a word that she has.
+  claim (result is none) == (language.name(number) is not none)
+  claim if result is some(needed) { language.name(needed) is none }
+
+  if language.name(number) is not none { return none }
+
+  var lacking = number
+  for _ in 0..max_levels { lacking = nameless_part(language, lacking) else break }
+
+  // For a million, a language of fives needs a word for 25, and not one for a million.
+  for each in language.rules {
+    limit = first_product_beyond(each) else continue
+    if lacking % each.unit == 0 and limit <= lacking and language.name(limit) is none {
+      return limit
+    }
+  }
+
+  lacking
+}
+
+fn nameless_part(language: Grammar, number: Number) -> Number? {
+  claim if result is some(part) { language.name(part) is none }
+
+  parts = (try language.step(number)).parts
+  if language.name(parts.small) is none { return parts.small }
+  if language.name(parts.big) is none { parts.big } else { none }
+}
+
+// The first multiple of its unit that a rule for products doesn't reach.
+fn first_product_beyond(product: Rule) -> Number? {
+  if product.operation is not :times { return none }
+  Number.of(try (try product.smalls.high.checked_add(1)).checked_mul(product.unit))
+}
+
+// Returns what the number could be called by piling up a unit, as in "hand hand" for five fives, if
+// that's all that stands in her way.
+pub fn piled_name(language: Grammar, number: Number) -> Text? {
+  at = try language.rules.find_where(each => first_product_beyond(each) == number)
+  var bolder = copy language
+  used = language.rules[at]
+  bolder.rules[at] = Rule { ..used, smalls: Range { low: used.smalls.low, high: largest } }
+  bolder.name(number)
+}
+
+// Returns the lowest number that she knows she'll need a word for. She counts through the small
+// numbers, and tries the edges of her rules and the very largest flocks.
+pub fn first_gap(language: Grammar) -> Number? {
+  var trials = count_from(1) + count_from(largest - horizon + 1)
+  trials.append(language.words.filter_map((number, _) => Number.of(try number.checked_add(1))))
+  for each in language.rules {
+    if first_product_beyond(each) is some(limit) { trials.push(limit) }
+    for edge in [each.unit, each.bigs.high] {
+      if edge.checked_add(each.unit) is some(next) { trials.push(Number(next)) }
+    }
+  }
+
+  trials.filter_map(number => word_needed(language, number)).min()
+}
+
+// Returns the first clash among the small numbers, the taught ones and those from `next` on.
+pub fn first_clash(language: Grammar, next: Number) -> Clash? {
+  var numbers = count_from(1) + count_from(next) + language.words.keys()
+  numbers.sort()
+  numbers.dedup()
+
+  var owners = Map<Text, Number>()
+  for number in numbers {
+    name = language.name(number) else continue
+    if owners.get(name) is some(first) { return Clash { name, first, second: number } }
+    owners[name] = number
+  }
+
+  none
+}
+
+fn count_from(first: Number) -> List<Number> {
+  List.filled_by(min(horizon, largest - first + 1), offset => Number(first + offset))
+}

@@ -1,0 +1,33 @@
+import ./samples { fives, one_short_of_five, products_of_five, sums_of_five }
+
+test "she asks for the part that she lacks" {
+  language = fives([sums_of_five(:big), one_short_of_five()])
+  expect word_needed(language, 8) is none
+  expect word_needed(language, each(9, 10, 12)) == 10
+}
+
+test "for a large flock, she asks for the next unit" {
+  language = fives([sums_of_five(:big), products_of_five(:small, 4)])
+  expect word_needed(language, each(25, 1_000_003, largest)) == 25
+}
+
+test "only a unit times itself can be piled up" {
+  language = fives([sums_of_five(:big), products_of_five(:small, 4)])
+  expect piled_name(language, 25) == "han han"
+  expect piled_name(language, 30) is none
+}
+
+test "the first gap is found, if there is one" {
+  expect first_gap(Grammar {}) == 1
+  expect first_gap(fives([sums_of_five(:big)])) == 10
+  expect first_gap(fives([sums_of_five(:big), products_of_five(:small, 999)])) == 5000
+  expect first_gap(fives([sums_of_five(:big), products_of_five(:small, largest)])) is none
+}
+
+test "a clash is seen before the flock gets there" {
+  muddled = fives([sums_of_five(:small), products_of_five(:small, largest)])
+  expect first_clash(muddled, 6) == Clash { name: "mi han", first: 7, second: 10 }
+
+  clear = fives([sums_of_five(:big), products_of_five(:small, largest)])
+  expect first_clash(clear, each(6, largest)) is none
+}
