@@ -1,0 +1,82 @@
+// Makes sense of one line that the inventor typed.
+import unicode
+import ./grammar { Word }
+import ./rule { Number, largest }
+
+pub type Command =
+  | agree         // an empty line
+  | answer(Word)  // the name of the number that she asked about
+  | teach(Number, Word)
+  | say(Number)
+  | read(Word)
+  | gate(Number)
+  | forget(Number)
+  | undo
+  | help
+  | quit
+
+pub type Mistake = unreadable | not_a_flock | no_words | unknown_command
+
+pub table explain(mistake: Mistake) -> Text {
+  :unreadable      => "I can't pronounce that. Please use plain text, with no control characters."
+  :not_a_flock     => "I need a flock size there, in digits, from 1 to {largest.with_commas()}."
+  :no_words        => "I need some words there."
+  :unknown_command => "I don't know that command. /help lists them."
+}
+
+pub const help = """
+  Type a name for the number I ask about, or just press Enter if my guess is right.
+    12 = WORDS    teach or correct any number
+    345           have me say a number (so does /say 345)
+    /read WORDS   have me read a name back
+    /gate 100     let sheep through until that one is next
+    /forget 12    take back the name of a number
+    /undo         take back the last thing you taught or had me forget
+    /quit         leave
+  """
+
+pub fn parse(line: [u8]) -> Command {
+  text = tidy(line.utf8() else fail Mistake.unreadable)
+  if text.chars.any(c => c.is_unsafe_to_print()) { fail Mistake.unreadable }
+  if text.is_empty() { return :agree }
+  if text.strip_prefix("/") is some(order) { return parse_order(order) }
+  if is_numeral(text) { return :say(parse_number(text)) }
+
+  (left, right) = text.cut('=')
+  if right is some(name) and is_numeral(left.trim()) {
+    return :teach(parse_number(left.trim()), parse_word(name.trim()))
+  }
+
+  :answer(parse_word(text))
+}
+
+// Words that look the same on the screen should be the same word.
+fn tidy(text: Str) -> Text { unicode.nfc(unicode.words(text).join(" ")) }
+
+fn parse_order(text: Str) -> Command {
+  (verb, rest) = text.cut(' ')
+  argument = rest else ""
+  match (verb, rest) {
+    ("say", _) => :say(parse_number(argument))
+    ("read", _) => :read(parse_word(argument))
+    ("gate", _) => :gate(parse_number(argument))
+    ("forget", _) => :forget(parse_number(argument))
+    ("undo", none) => :undo
+    ("help", none) => :help
+    ("quit", none) => :quit
+    else => fail Mistake.unknown_command
+  }
+}
+
+// Whether the text was meant as a number, even if it's no flock size, such as -3 or 2.5.
+fn is_numeral(text: Str) -> Bool {
+  text.bytes.any(b => b.is_digit()) and text.bytes.all(b => b is '0'..='9' | ',' | '.' | '-' | '+')
+}
+
+fn parse_number(text: Str) -> Number {
+  number = text.replace(",", "").to_int() else fail Mistake.not_a_flock
+  if text.has(',') and number.with_commas() != text { fail Mistake.not_a_flock }
+  Number.of(number) else fail Mistake.not_a_flock
+}
+
+fn parse_word(text: Str) -> Word { Word.of(text) else fail Mistake.no_words }

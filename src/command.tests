@@ -1,0 +1,32 @@
+test "each kind of line is understood" {
+  expect parse(each("", "  \t")) == :agree
+  expect parse("han ka") == :answer("han ka")
+  expect parse(each("12 = mi han mi", "12=mi han mi")) == :teach(12, "mi han mi")
+  expect parse(each("1200", "1,200", "/say 1200")) == :say(1200)
+  expect parse("/read han ka") == :read("han ka")
+  expect parse("/gate 25") == :gate(25)
+  expect parse("/forget 7") == :forget(7)
+  expect parse("/undo") == :undo
+}
+
+test "spaces and accents are tidied, and capitals are kept" {
+  expect parse(" Han \t\u{a0} ka ") == :answer("Han ka")
+  expect parse("fu\u{308}nf") == :answer("fünf")
+}
+
+test "any text can be a name" {
+  expect parse("a = b") == :answer("a = b")
+  expect parse("2 = 10") == :teach(2, "10")
+  expect parse("3 = ///") == :teach(3, "///")
+}
+
+test "a slip is never taken for a name" {
+  expect parse(
+    each("0", "-3", "2.5", "1,2", "0 = nil", "9223372036854775808", "/say", "/say x")
+  ) fails Mistake.not_a_flock
+
+  expect parse(each("5 =", "/read")) fails Mistake.no_words
+  expect parse(each("/", "/sya 5", "/undo 5")) fails Mistake.unknown_command
+  expect parse("a\u{1b}[A") fails Mistake.unreadable
+  expect parse([0xff]) fails Mistake.unreadable
+}
