@@ -60,3 +60,6 @@ pub fn Grammar.explains(self, number: Number) -> Bool {
 pub fn Grammar.unexplained(self) -> List<Number> {
   @words.keys().filter(number => not @explains(number)).sorted()
 }
+
+// The numbers that she counts by, in order.
+pub fn Grammar.units(self) -> List<Number> { Set.of(@rules.map(each => each.unit)).keys().sorted() }
