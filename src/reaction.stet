@@ -1,0 +1,70 @@
+// What she says on hearing a word: how it has changed her theory, or that it's an exception.
+import ./describe { describe_example, describe_rule, describe_units }
+import ./grammar { Grammar }
+import ./rule { Number, Rule }
+import ./speech { Speech }
+
+const cheers = ["Just as I thought", "I knew it", "Good", "That fits"]
+
+// `number` has just been taught, which turned `before` into `after`.
+pub fn react(edit speech: Speech, before: Grammar, after: Grammar, number: Number) {
+  fact = "{number.with_commas()} is {speech.quote(after, number)}"
+  guess = before.name(number)
+  if guess == after.name(number) {
+    opening = if before.words.has(number) {
+      "Yes, I remember"
+    } else {
+      cheers[number % cheers.size]
+    }
+
+    return speech.say("{opening}: {fact}.")
+  }
+
+  regular = after.name_by_rule(number)
+  speech.say(
+    if after.explains(number) {
+      if guess is none { "Aha, {fact}!" } else { "Oh, {fact}! Let me think again." }
+    } else if after.units().has(number) and not before.units().has(number) {
+      "So {fact}. That sounds like a word to build on."
+    } else if regular is not none {
+      "So {fact}, which isn't what my rules give. I'll note an exception."
+    } else {
+      "A new word: {fact}."
+    }
+  )
+
+  report_revision(edit speech, before, after)
+}
+
+pub fn report_revision(edit speech: Speech, before: Grammar, after: Grammar) {
+  if after.units() != before.units() and describe_units(after) is some(units) {
+    speech.say("I think you count by {units}.")
+  }
+
+  for dropped in before.rules {
+    if not after.rules.any(each => is_version_of(each, dropped)) {
+      speech.say("  Dropped:  {describe_rule(edit speech, after, dropped)}")
+    }
+  }
+
+  for added in after.rules {
+    if before.rules.has(added) { continue }
+
+    example = describe_example(edit speech, after, added)
+    label = if before.rules.any(each => is_version_of(each, added)) {
+      "Revised: "
+    } else if example is none {
+      "A hunch: "
+    } else {
+      "New rule:"
+    }
+
+    line = "  {label} {describe_rule(edit speech, after, added)}"
+    speech.say(if example is some(text) { "{line}, as {text}" } else { line })
+  }
+}
+
+// Whether the rules differ only in which numbers they cover.
+fn is_version_of(a: Rule, b: Rule) -> Bool {
+  a.operation == b.operation and a.unit == b.unit and a.wording == b.wording
+}
