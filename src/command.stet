@@ -80,3 +80,8 @@ fn parse_number(text: Str) -> Number {
 }
 
 fn parse_word(text: Str) -> Word { Word.of(text) else fail Mistake.no_words }
+
+// Any word can name a number, but these were more likely meant as a reply.
+pub fn looks_like_command(word: Str) -> Bool {
+  ["y", "yes", "ok", "n", "no", "help", "undo", "quit", "exit"].has(word.lower_ascii())
+}

@@ -1,0 +1,184 @@
+// The conversation: she asks about one number at a time, and answers each line.
+import ./command { Command }
+import ./grammar { Grammar, Word }
+import ./learning
+import ./outlook { Clash }
+import ./reaction
+import ./reading
+import ./rule { Number, Rule }
+import ./speech { Speech, alternatives, tangled }
+
+pub type Shepherd {
+  pub readonly language: Grammar = Grammar {},
+  pub readonly has_left: Bool = false,
+  gate: Number = 1,          // the next sheep, which has no taught name
+  errand: Number? = none,    // a number that she was asked to say, and lacks a word for
+  complaint: Clash? = none,  // the last clash that she complained of
+  history: List<Change> = [],
+}
+
+// How things stood before a number was taught or forgotten.
+data Change { number: Number, word: Word?, rules: List<Rule>, gate: Number }
+
+pub fn Shepherd.new() -> Shepherd { Shepherd {} }
+
+pub fn Shepherd.greet(self) -> Text {
+  var speech = Speech()
+  speech.say("Evening! I've a flock to count, and I don't know a word of your language.")
+  speech.say("Name the numbers as the sheep come through, and I'll try to catch on. (/help)")
+  @ask(edit speech)
+  speech.text
+}
+
+// Returns her answer to a line, which ends with her next question unless she has left.
+pub fn Shepherd.hear(edit self, line: [u8]) -> Text {
+  var speech = Speech()
+  @obey(edit speech, command.parse(line)) catch mistake { speech.say(command.explain(mistake)) }
+  if not @has_left { @ask(edit speech) }
+  speech.text
+}
+
+fn Shepherd.obey(edit self, edit speech: Speech, order: Command) {
+  if order is not :agree | :answer(_) | :teach(_, _) | :help { @errand = none }
+
+  match order {
+    :agree => @agree(edit speech)
+    :answer(word) => {
+      @teach(edit speech, @subject(), word)
+      if command.looks_like_command(word) {
+        speech.say("(If that wasn't meant as a number word, /undo it. /help shows how to answer.)")
+      }
+    }
+    :teach(number, word) => @teach(edit speech, number, word)
+    :say(number) => @errand = number
+    :read(word) => @read(edit speech, word)
+    :gate(number) => @gate = @untaught_from(number)
+    :forget(number) => @forget(edit speech, number)
+    :undo => @undo(edit speech)
+    :help => speech.say(command.help)
+    :quit => @has_left = true
+  }
+
+  if @errand is some(number) and speech.name(@language, number) is some(name) {
+    speech.say("{number.with_noun("sheep", "sheep")}: “{name}”")
+    @errand = none
+  }
+}
+
+// The number that her question is about.
+fn Shepherd.subject(self) -> Number {
+  errand = @errand else return @gate
+  outlook.word_needed(@language, errand) else panic("an errand ends once she can say its number")
+}
+
+fn Shepherd.ask(self, edit speech: Speech) {
+  number = @subject()
+  digits = number.with_commas()
+  if speech.name(@language, number) is some(guess) {
+    return speech.say("\nSheep {digits}. I say “{guess}”. Right? (Enter, or correct me)")
+  }
+
+  opening = match @errand {
+    some(errand) if errand != number => "To say {errand.with_commas()}, I need a new word."
+    some(_) => "My rules can't build that, so I need a new word."
+    none if @language.rules.is_empty() => "Sheep {digits}."
+    none => "Sheep {digits}. My rules can't build this one."
+  }
+
+  speech.say("\n{opening} What do you call {digits}?")
+  if outlook.piled_name(@language, number) is some(piled) {
+    speech.say("(Or press Enter for “{piled}”, and I'll pile up words like that from now on.)")
+  } else if outlook.word_needed(@language, number) is some(needed) and needed != number {
+    speech.say("(Or give me the word I lack, with {needed.with_commas()} = WORDS.)")
+  }
+}
+
+fn Shepherd.agree(edit self, edit speech: Speech) {
+  number = @subject()
+  if (@language.name(number) else outlook.piled_name(@language, number)) is some(guess) {
+    @teach(edit speech, number, Word(guess))
+  } else if @errand is none {
+    speech.say("I have no guess for this one.")
+  } else {
+    speech.say("Never mind. Back to the gate.")
+    @errand = none
+  }
+}
+
+fn Shepherd.teach(edit self, edit speech: Speech, number: Number, word: Word) {
+  before = @language
+  @remember(number)
+  learning.teach(edit @language, number, word)
+  @gate = @untaught_from(@gate)
+  reaction.react(edit speech, before, @language, number)
+  if before.name(number) != word { @look_ahead(edit speech) }
+}
+
+fn Shepherd.forget(edit self, edit speech: Speech, number: Number) {
+  if not @language.words.has(number) {
+    return speech.say("You haven't taught me {number.with_commas()}.")
+  }
+
+  before = @language
+  @remember(number)
+  learning.forget(edit @language, number)
+  @gate = min(@gate, number)
+  speech.say("I've forgotten what you called {number.with_commas()}.")
+  reaction.report_revision(edit speech, before, @language)
+  @look_ahead(edit speech)
+}
+
+fn Shepherd.remember(edit self, number: Number) {
+  word = @language.words.get(number)
+  @history.push(Change { number, word, rules: @language.rules, gate: @gate })
+}
+
+fn Shepherd.undo(edit self, edit speech: Speech) {
+  change = @history.pop() else return speech.say("There's nothing to undo.")
+  before = @language
+  match change.word {
+    some(word) => @language.words[change.number] = word
+    none => _ = @language.words.swap_remove(change.number)
+  }
+
+  @language.rules = change.rules
+  @gate = change.gate
+  speech.say("Very well, {change.number.with_commas()} is as it was.")
+  reaction.report_revision(edit speech, before, @language)
+  @look_ahead(edit speech)
+}
+
+// Complains of the first clash that she can see, unless she has just done so.
+fn Shepherd.look_ahead(edit self, edit speech: Speech) {
+  clash = outlook.first_clash(@language, @gate)
+  if clash == @complaint { return }
+
+  match clash {
+    some(found) => speech.complain(found)
+    none => speech.say("I can't see any clash ahead now. Thank you.")
+  }
+
+  @complaint = clash
+}
+
+fn Shepherd.read(self, edit speech: Speech, word: Word) {
+  found = reading.readings(@language, word) catch reading.Tangled {} {
+    return speech.say(tangled(word))
+  }
+
+  speech.say(match found {
+    [] => "I wouldn't call any number “{word}”."
+    [only] => "“{word}” is {only.with_noun("sheep", "sheep")}."
+    else => "“{word}” is ambiguous: it could be {alternatives(found)}."
+  })
+}
+
+// After the largest number, the count starts again.
+fn Shepherd.untaught_from(self, first: Number) -> Number {
+  var number = first
+  while @language.words.has(number) {
+    number = if number == rule.largest { 1 } else { number + 1 }
+  }
+
+  number
+}

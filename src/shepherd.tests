@@ -1,0 +1,64 @@
+const roots = "ka\nmi\nsu\nlo\nhan\n"
+
+// Teaches the words for 1 to 5, goes on with the script, and returns her last answer.
+fn after(script: Str) -> Text {
+  var keeper = Shepherd(), answer = ""
+  for line in (roots + script).split('\n') { answer = keeper.hear(line.bytes) }
+  answer
+}
+
+test "she guesses as soon as she has a rule, and Enter accepts the guess" {
+  expect after("han ka").ends_with("\nSheep 7. I say “han mi”. Right? (Enter, or correct me)\n")
+  expect after("han ka\n").starts_with("That fits: 7 is “han mi”.\n")
+  expect after("") == "I have no guess for this one.\n\nSheep 6. What do you call 6?\n"
+}
+
+test "she asks for a word when her rules run out" {
+  expect after("han ka\n/gate 10")
+    == "\nSheep 10. My rules can't build this one. What do you call 10?\n"
+
+  expect after("han ka\n/gate 12").ends_with("(Or give me the word I lack, with 10 = WORDS.)\n")
+}
+
+test "she says a large number once she has been given the words for it" {
+  script = "han ka\n10 = mi han\n1000"
+  expect after(script).starts_with("\nTo say 1,000, I need a new word. What do you call 25?\n")
+  expect after("{script}\ngro").contains("What do you call 625?")
+  expect after("{script}\ngro\nbel").contains("\n1,000 sheep: “bel su han gro”\n")
+}
+
+test "piling up a unit lets her say any number" {
+  expect after("han ka\n10 = mi han\n1001\n").contains("\n1,001 sheep: “han su han han han ka”\n")
+}
+
+test "Enter drops a question that she has no guess for" {
+  expect after("1000\n") == "Never mind. Back to the gate.\n\nSheep 6. What do you call 6?\n"
+}
+
+test "she complains of a clash ahead, once, and notices when it's mended" {
+  script = "han ka\n20 = han-lo\n10 = dek\n11 = ka dek\n9 = lo dek"
+  expect after(script).contains("Careful! “lo dek” is ambiguous: it could be 9 or 14.")
+
+  clash = "ka han\n9 = zo\n20 = lo han"
+  expect after(clash).contains("I counted ahead and found trouble: “mi han” is both 7 and 10.")
+  expect not after("{clash}\n30 = zed").contains("trouble")
+  expect after("{clash}\n20 = lo-han").contains("I can't see any clash ahead now.")
+}
+
+test "she reads a name back" {
+  expect after("han ka\n/read han lo").starts_with("“han lo” is 9 sheep.\n")
+  expect after("han ka\n/read lo han").starts_with("I wouldn't call any number “lo han”.\n")
+  expect after("ka\n/read ka").starts_with("“ka” is ambiguous: it could be 1 or 6.\n")
+}
+
+test "a slip can be taken back" {
+  expect after("han ka\nyes").contains("/undo it")
+  expect after("han ka\nyes\n/undo").ends_with("I say “han mi”. Right? (Enter, or correct me)\n")
+  expect after("/forget 2").ends_with("What do you call 2?\n")
+  expect after("/forget 2\n/undo\n2").starts_with("2 sheep: “mi”\n")
+  expect after("/forget 9").starts_with("You haven't taught me 9.\n")
+}
+
+test "the gate starts again after the largest number" {
+  expect after("/gate {rule.largest}\nlast").ends_with("What do you call 6?\n")
+}
