@@ -12,6 +12,8 @@ pub type Command =
   | gate(Number)
   | forget(Number)
   | undo
+  | count
+  | grammar
   | help
   | quit
 
@@ -29,10 +31,12 @@ pub const help = """
     12 = WORDS    teach or correct any number
     345           have me say a number (so does /say 345)
     /read WORDS   have me read a name back
+    /count        have me count ahead by myself
     /gate 100     let sheep through until that one is next
     /forget 12    take back the name of a number
     /undo         take back the last thing you taught or had me forget
-    /quit         leave
+    /grammar      have me write down your grammar
+    /quit         finish, with the grammar
   """
 
 pub fn parse(line: [u8]) -> Command {
@@ -62,6 +66,8 @@ fn parse_order(text: Str) -> Command {
     ("gate", _) => :gate(parse_number(argument))
     ("forget", _) => :forget(parse_number(argument))
     ("undo", none) => :undo
+    ("count", none) => :count
+    ("grammar", none) => :grammar
     ("help", none) => :help
     ("quit", none) => :quit
     else => fail Mistake.unknown_command

@@ -7,6 +7,10 @@ import ./reaction
 import ./reading
 import ./rule { Number, Rule }
 import ./speech { Speech, alternatives, tangled }
+import ./write_up
+
+// How many sheep she counts by herself when she's asked to.
+const counted_ahead = 12
 
 pub type Shepherd {
   pub readonly language: Grammar = Grammar {},
@@ -56,7 +60,9 @@ fn Shepherd.obey(edit self, edit speech: Speech, order: Command) {
     :forget(number) => @forget(edit speech, number)
     :undo => @undo(edit speech)
     :help => speech.say(command.help)
-    :quit => @has_left = true
+    :count => @count_ahead(edit speech)
+    :grammar => write_up.write_grammar(edit speech, @language)
+    :quit => @leave(edit speech)
   }
 
   if @errand is some(number) and speech.name(@language, number) is some(name) {
@@ -171,6 +177,28 @@ fn Shepherd.read(self, edit speech: Speech, word: Word) {
     [only] => "“{word}” is {only.with_noun("sheep", "sheep")}."
     else => "“{word}” is ambiguous: it could be {alternatives(found)}."
   })
+}
+
+// Her guesses don't become lessons, so any of them can still be corrected.
+fn Shepherd.count_ahead(self, edit speech: Speech) {
+  for offset in 0..counted_ahead {
+    number = Number(@gate.checked_add(offset) else return)
+    digits = number.with_commas()
+    name = speech.name(@language, number)
+      else return speech.say("I stop at {digits}, which needs a new word.")
+
+    speech.say("{digits.pad_start(5)}  {name}")
+  }
+}
+
+fn Shepherd.leave(edit self, edit speech: Speech) {
+  if not @language.words.is_empty() {
+    speech.say("That's the last of them. Here's what I've learned.\n")
+    write_up.write_grammar(edit speech, @language)
+  }
+
+  speech.say("\nGood night!")
+  @has_left = true
 }
 
 // After the largest number, the count starts again.

@@ -62,3 +62,14 @@ test "a slip can be taken back" {
 test "the gate starts again after the largest number" {
   expect after("/gate {rule.largest}\nlast").ends_with("What do you call 6?\n")
 }
+
+test "she counts ahead until her rules run out" {
+  expect after("han ka\n/count").starts_with(
+    "    7  han mi\n    8  han su\n    9  han lo\nI stop at 10, which needs a new word.\n"
+  )
+}
+
+test "she writes the grammar on request, and when the game ends" {
+  expect after(each("/grammar", "/quit")).contains("A SHORT GRAMMAR")
+  expect after("/quit").ends_with("Good night!\n")
+}
