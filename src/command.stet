@@ -14,6 +14,7 @@ pub type Command =
   | undo
   | count
   | grammar
+  | rhyme
   | help
   | quit
 
@@ -36,7 +37,8 @@ pub const help = """
     /forget 12    take back the name of a number
     /undo         take back the last thing you taught or had me forget
     /grammar      have me write down your grammar
-    /quit         finish, with the grammar
+    /rhyme        have me recite a counting rhyme
+    /quit         finish, with the grammar and the rhyme
   """
 
 pub fn parse(line: [u8]) -> Command {
@@ -68,6 +70,7 @@ fn parse_order(text: Str) -> Command {
     ("undo", none) => :undo
     ("count", none) => :count
     ("grammar", none) => :grammar
+    ("rhyme", none) => :rhyme
     ("help", none) => :help
     ("quit", none) => :quit
     else => fail Mistake.unknown_command

@@ -5,6 +5,7 @@ import ./learning
 import ./outlook { Clash }
 import ./reaction
 import ./reading
+import ./rhyme
 import ./rule { Number, Rule }
 import ./speech { Speech, alternatives, tangled }
 import ./write_up
@@ -62,6 +63,7 @@ fn Shepherd.obey(edit self, edit speech: Speech, order: Command) {
     :help => speech.say(command.help)
     :count => @count_ahead(edit speech)
     :grammar => write_up.write_grammar(edit speech, @language)
+    :rhyme => rhyme.recite(edit speech, @language)
     :quit => @leave(edit speech)
   }
 
@@ -195,6 +197,8 @@ fn Shepherd.leave(edit self, edit speech: Speech) {
   if not @language.words.is_empty() {
     speech.say("That's the last of them. Here's what I've learned.\n")
     write_up.write_grammar(edit speech, @language)
+    speech.say("")
+    rhyme.recite(edit speech, @language)
   }
 
   speech.say("\nGood night!")

@@ -69,7 +69,8 @@ test "she counts ahead until her rules run out" {
   )
 }
 
-test "she writes the grammar on request, and when the game ends" {
+test "she gives the grammar and the rhyme on request, and when the game ends" {
   expect after(each("/grammar", "/quit")).contains("A SHORT GRAMMAR")
+  expect after(each("/rhyme", "/quit")).contains("A COUNTING RHYME")
   expect after("/quit").ends_with("Good night!\n")
 }
