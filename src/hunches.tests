@@ -26,3 +26,9 @@ test "a hunch gives way to a word that contradicts it" {
   expect language.name(62) == "六十二"
   expect language.name(41) == "sorok一"
 }
+
+test "a rule is found in a word whose parts are only known by a hunch" {
+  var language = taught(101, english)
+  for number in [1000, 1200] { learning.teach(edit language, number, english(number)) }
+  expect language.name(2345) == "two thousand three hundred and forty-five"
+}

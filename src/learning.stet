@@ -22,9 +22,22 @@ pub fn forget(edit language: Grammar, number: Number) {
   language.rules = rules_for(language.words)
 }
 
-// Adds the best rule until none helps. Each one explains more words, so this ends.
 fn rules_for(words: Map<Number, Word>) -> List<Rule> {
   var language = Grammar { words }
+  _ = add_best_rules(edit language)
+
+  // A hunch can name the parts of a word, and so reveal a rule that was hidden.
+  loop {
+    drop_idle_rules(edit language)
+    hunches.add_hunches(edit language)
+    if not add_best_rules(edit language) { return language.rules }
+  }
+}
+
+// Adds the best rule until none helps, and returns whether any did. Each one explains more words,
+// so this ends.
+fn add_best_rules(edit language: Grammar) -> Bool {
+  before = language.rules.size
   loop {
     unexplained = language.unexplained()
     proposals = clues.proposals(language, unexplained)
@@ -32,9 +45,7 @@ fn rules_for(words: Map<Number, Word>) -> List<Rule> {
     language.add_rule(best)
   }
 
-  drop_idle_rules(edit language)
-  hunches.add_hunches(edit language)
-  language.rules
+  language.rules.size > before
 }
 
 // How many unexplained words speak for each unit.
