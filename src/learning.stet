@@ -41,7 +41,7 @@ fn add_best_rules(edit language: Grammar) -> Bool {
   loop {
     unexplained = language.unexplained()
     proposals = clues.proposals(language, unexplained)
-    best = best_rule(edit language, proposals, unexplained.size) else break
+    best = best_rule(edit language, proposals, unexplained) else break
     language.add_rule(best)
   }
 
@@ -76,37 +76,54 @@ data Merit {
 Merit is Ordered
 
 // `language` is only edited to try the rules out, and is left as it was.
-fn best_rule(edit language: Grammar, proposals: [Proposal], unexplained: Int) -> Rule? {
+fn best_rule(edit language: Grammar, proposals: [Proposal], unexplained: [Number]) -> Rule? {
   popularity = count_witnesses(proposals)
+  var hopes = proposals.map(each => (hoped_merit(language, each, popularity), each))
+  hopes.sort_with((a, b) => a.0 > b.0)
+
   var best: (Merit, Rule)? = none
-  for proposal in proposals.sorted_by(each => -each.witnesses) {
+  for (hope, proposal) in hopes {
     // A rule seldom explains more words than fit its pattern, so the rest needn't be tried.
-    if best is some((merit, _)) and proposal.witnesses < merit.gain { break }
+    if best is some((leader, _)) and hope <= leader { break }
 
-    candidate = proposal.rule
-    kept = language.rules
-    language.add_rule(candidate)
-    gain = unexplained - language.unexplained().size
-    language.rules = kept
-    if gain < proposal.witnesses_needed { continue }
-
-    merit = Merit {
-      gain,
-      speaks_both: candidate.wording.speaks_both(),
-      is_bold: proposal.is_bold,
-      is_sum: candidate.operation is :plus,
-      is_first_kind: not language.rules.any(each => is_same_kind(each, candidate)),
-      has_known_unit: language.rules.any(each => each.unit == candidate.unit),
-      popularity: popularity.get(candidate.unit) else 0,
-      unit: candidate.unit,
-      brevity: -candidate.wording.filler_size(),
-    }
-
+    merit = Merit { ..hope, gain: gain_from(edit language, proposal.rule, unexplained) }
+    if merit.gain < proposal.witnesses_needed { continue }
     if best is some((leader, _)) and merit <= leader { continue }
-    best = (merit, candidate)
+    best = (merit, proposal.rule)
   }
 
   best.map(((_, winner)) => winner)
+}
+
+// The merit that a rule would have if it explained all of its witnesses, and spoiled nothing.
+fn hoped_merit(language: Grammar, proposal: Proposal, popularity: Map<Number, Int>) -> Merit {
+  candidate = proposal.rule
+  Merit {
+    gain: proposal.witnesses,
+    speaks_both: candidate.wording.speaks_both(),
+    is_bold: proposal.is_bold,
+    is_sum: candidate.operation is :plus,
+    is_first_kind: not language.rules.any(each => is_same_kind(each, candidate)),
+    has_known_unit: language.rules.any(each => each.unit == candidate.unit),
+    popularity: popularity.get(candidate.unit) else 0,
+    unit: candidate.unit,
+    brevity: -candidate.wording.filler_size(),
+  }
+}
+
+// How many more words are explained with the rule than without it.
+fn gain_from(edit language: Grammar, candidate: Rule, unexplained: [Number]) -> Int {
+  kept = language.rules
+  language.add_rule(candidate)
+
+  // Most proposals are overruled wherever they apply, and that's quick to see.
+  is_used = unexplained.any(number => {
+    candidate.split(number) is not none and language.explains(number)
+  })
+
+  gain = if is_used { unexplained.size - language.unexplained().size } else { 0 }
+  language.rules = kept
+  gain
 }
 
 fn is_same_kind(a: Rule, b: Rule) -> Bool {
