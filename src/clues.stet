@@ -52,7 +52,7 @@ fn patterns_in(language: Grammar, number: Number, units: Set<Number>) -> List<(P
       for wording in wordings(word, role, name, other_name) {
         unspoken = if wording.speaks_both() { none } else { some(other) }
         witness = Witness { parts, is_plain: is_plain(wording, word) }
-        for unit in units_for(operation, parts, units) {
+        for unit in units_for(language, operation, parts, units) {
           found.push((Pattern { operation, unit, wording, unspoken }, witness))
         }
       }
@@ -82,19 +82,28 @@ fn sums_with(number: Number, part: Number) -> List<(Operation, Role, Parts)> {
 }
 
 // The units by which the operation would split its number into exactly these parts.
-fn units_for(operation: Operation, parts: Parts, known: Set<Number>) -> List<Number> {
+fn units_for(
+  language: Grammar,
+  operation: Operation,
+  parts: Parts,
+  known: Set<Number>,
+) -> List<Number> {
   Parts { big, small } = parts
   match operation {
     :times => if big > 1 { [big] } else { [] }
     :again => if big % small == 0 { [small] } else { [] }
     :plus | :minus => {
       var units = known.filter(unit => small < unit < big and big % unit == 0).keys()
-      if small < big { units.push(big) }
-
-      // Nobody calls a number "four short of five".
-      units.filter(unit => operation is :plus or small <= unit / 2)
+      if small < big and language.words.has(big) { units.push(big) }
+      units.filter(unit => operation is :plus or is_natural_shortfall(small, unit))
     }
   }
+}
+
+// People say "two short of twenty" and "ten short of fifty". Nobody says "four short of five" or
+// "seventeen short of forty-eight", so such a fit is chance.
+fn is_natural_shortfall(shortfall: Number, unit: Number) -> Bool {
+  shortfall <= unit / 2 and (shortfall <= 5 or unit % shortfall == 0)
 }
 
 // Whether the word could be the big part with the small one said once more, as XXX is.

@@ -33,3 +33,8 @@ test "the largest number can be examined" {
   expect proposed([(largest - 1, "big"), (largest, "big ka")])
     .any(each => each.rule.operation is :plus)
 }
+
+test "an odd shortfall is put down to chance" {
+  expect proposed([(17, "zo"), (48, "gro"), (31, "zo to gro")])
+    .all(each => each.rule.operation is not :minus)
+}

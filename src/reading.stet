@@ -102,12 +102,12 @@ fn finish(
 // closing text is at `position`.
 fn built(language: Grammar, at: Size, parts: Parts, text: [u8], position: Size) -> Heard? {
   used = language.rules[at]
+  end = try skip(text, position, used.wording.after)
   number = try used.operation.join(parts)
-  if language.words.has(number) or language.step(number) != (Step { rule: at, parts }) {
-    return none
-  }
 
-  Heard { number, end: try skip(text, position, used.wording.after) }
+  // The first test is implied by the last, but is much quicker, and rules out most parts.
+  if used.split(number) != parts or language.words.has(number) { return none }
+  if language.step(number) == (Step { rule: at, parts }) { Heard { number, end } } else { none }
 }
 
 // Returns where `piece` ends, if the text has it at `position`.
