@@ -23,6 +23,11 @@ pub fn Grammar.add_rule(edit self, take rule: Rule) {
 
 // Returns how the rules would build the number, whether or not it has a word of its own.
 pub fn Grammar.step(self, number: Number) -> Step? {
+  claim never panics
+  claim if result is some(step) {
+    step.rule < @rules.size and @rules[step.rule].split(number) == step.parts
+  }
+
   // To someone who counts by dozens, 144 is a round number, and never 140 + 4.
   var is_round = false
   for at, rule in @rules {
@@ -34,14 +39,45 @@ pub fn Grammar.step(self, number: Number) -> Step? {
   none
 }
 
+// What it means for a number to have a name: it was taught, or a rule words the names of its parts.
+pub spec fn spoken(language: Grammar, number: Number, levels: Int) -> [u8]? {
+  decreases max(levels, 0)
+  claim if result is some(name) { name.size > 0 }
+
+  if language.words.get(number) is some(word) { return word.bytes }
+  if levels <= 0 { return none }
+  step = try language.step(number)
+  wording = language.rules[step.rule].wording
+  first = try spoken(language, step.parts.get(wording.first), levels - 1)
+  between = wording.between else return wording.before.bytes + first + wording.after.bytes
+  second = try spoken(language, step.parts.get(wording.first.other()), levels - 1)
+  wording.before.bytes + first + between.bytes + second + wording.after.bytes
+}
+
 // Returns what the number is called, or none if it can't be built.
 pub fn Grammar.name(self, number: Number, levels: Int = max_levels) -> Text? {
+  // A taught word is always reproduced, and nothing is made up.
+  claim if @words.get(number) is some(word) { result == word }
+  claim if result is some(name) {
+    spoken(self, number, levels) == name.bytes
+  } else {
+    spoken(self, number, levels) is none
+  }
+
   if @words.get(number) is some(word) { return word }
   @name_by_rule(number, levels)
 }
 
 // Returns what the number would be called if it had no word of its own.
 pub fn Grammar.name_by_rule(self, number: Number, levels: Int = max_levels) -> Text? {
+  claim if not @words.has(number) {
+    if result is some(name) {
+      spoken(self, number, levels) == name.bytes
+    } else {
+      spoken(self, number, levels) is none
+    }
+  }
+
   if levels <= 0 { return none }
   step = try @step(number)
   wording = @rules[step.rule].wording

@@ -2,7 +2,9 @@
 //
 // This is a chart parser. It works from the end of the text to its start, and notes at each
 // position the numbers whose names begin there.
-import ./grammar { Grammar, Step, Word }
+part proofs/reading
+
+import ./grammar { Grammar, Step, Word, max_levels, spoken }
 import ./rule { Number, Parts }
 
 // Parts of the text can be read in too many ways to follow them all.
@@ -19,8 +21,24 @@ type Chart = List<Set<Heard>>
 
 // Returns every number that has this name, in order.
 pub fn readings(language: Grammar, text: Str) -> List<Number> {
-  whole = chart_of(language, text.bytes)[0].filter(heard => heard.end == text.size)
-  whole.map(heard => heard.number).filter(number => language.name(number) == text).sorted()
+  // No reading is missed, and none is made up.
+  claim if succeeds {
+    every number: Number { result.has(number) == (language.name(number) == text) }
+  }
+
+  chart = chart_of(language, text.bytes)
+  prove every number: Number {
+    if language.name(number) == text { chart[0].has(Heard { number, end: text.size }) }
+  } by {
+    prove is_named_at(language, text.bytes, 0, Heard { number, end: text.size }, max_levels)
+  }
+
+  numbers = chart[0].filter(heard => heard.end == text.size).keys().map(heard => heard.number)
+  prove every number: Number {
+    if language.name(number) == text { numbers.has(number) }
+  }
+
+  numbers.filter(number => language.name(number) == text).sorted()
 }
 
 // Returns every number whose name is somewhere in the text.
@@ -29,9 +47,16 @@ pub fn numbers_within(language: Grammar, text: Str) -> Set<Number> {
 }
 
 fn chart_of(language: Grammar, text: [u8]) -> Chart {
+  claim if succeeds {
+    result.size == text.size + 1 and is_complete(language, text, 0, result[0])
+  }
+
   words = language.words.filter((_, word) => text.contains(word))
   var chart = List.filled(text.size + 1, Set<Heard>())
   for start in reverse 0..text.size {
+    invariant chart.size == text.size + 1
+    invariant every later in start..=text.size { is_complete(language, text, later, chart[later]) }
+
     chart[start] = heard_from(language, words, text, chart, start)
   }
 
@@ -46,27 +71,85 @@ fn heard_from(
   chart: Chart,
   start: Size,
 ) -> Set<Heard> {
+  proved require start < text.size and chart.size == text.size + 1
+  proved require every number, word in language.words {
+    if text.contains(word) { words.get(number) == word }
+  }
+
+  proved require every later in start + 1..=text.size {
+    is_complete(language, text, later, chart[later])
+  }
+
+  claim if succeeds { is_complete(language, text, start, result) }
+
   var found = Set<Heard>()
   for number, word in words {
+    invariant every heard: Heard {
+      if words.get(heard.number) is some(seen) and not _rest.has(heard.number) {
+        if appears_at(text, seen.bytes, start) and heard.end == start + seen.size {
+          found.has(heard)
+        }
+      }
+    }
+
     if skip(text, start, word) is some(end) { found.add(Heard { number, end }) }
   }
 
+  prove has_words(language, text, start, found)
   for at, each in language.rules {
+    invariant has_words(language, text, start, found)
+    invariant every i in 0..at { has_prefixed(language, i, text, chart, start, found) }
+
     if skip(text, start, each.wording.before) is some(inner) and inner > start {
-      for first in chart[inner] { finish(language, at, text, chart, first, edit found) }
+      spec earlier = found
+      firsts = chart[inner]
+      for first in firsts {
+        invariant found.has_all(earlier)
+        invariant every seen in firsts {
+          if not _rest.has(seen) { is_finished(language, at, text, chart, seen, found) }
+        }
+
+        finish(language, at, text, chart, first, edit found)
+      }
     }
   }
 
   // A name that begins here may be the first part of a longer one.
   var done = 0
+  spec seeds = found
   while done < found.size {
+    invariant 0 <= done <= found.size and found.has_all(seeds)
+    invariant every k in 0..done {
+      every i in 0..language.rules.size {
+        if language.rules[i].wording.before.is_empty() {
+          is_finished(language, i, text, chart, found.key_at(k), found)
+        }
+      }
+    }
+
     if found.size > text.size + max_extra_readings { fail Tangled {} }
     first = found.key_at(done)
+    spec earlier = found
     for at, each in language.rules {
+      invariant is_extension(earlier, found)
+      invariant every i in 0..at {
+        if language.rules[i].wording.before.is_empty() {
+          is_finished(language, i, text, chart, first, found)
+        }
+      }
+
       if each.wording.before.is_empty() { finish(language, at, text, chart, first, edit found) }
     }
 
     done += 1
+  }
+
+  prove every heard: Heard {
+    every levels: Int {
+      if is_named_at(language, text, start, heard, levels) { found.has(heard) }
+    }
+  } by {
+    nothing_is_missed(language, text, chart, start, found, heard, levels)
   }
 
   found
@@ -81,6 +164,9 @@ fn finish(
   first: Heard,
   edit found: Set<Heard>,
 ) {
+  claim is_extension(old found, found)
+  claim is_finished(language, at, text, chart, first, found)
+
   used = language.rules[at]
   role = used.wording.first
   if not used.range(role).has(first.number) { return }
@@ -92,7 +178,15 @@ fn finish(
   }
 
   middle = skip(text, first.end, between) else return
-  for second in chart[middle] {
+  seconds = chart[middle]
+  for second in seconds {
+    invariant is_extension(old found, found)
+    invariant every seen in seconds {
+      if not _rest.has(seen) {
+        has_built(language, at, Parts.of(role, first.number, seen.number), text, seen.end, found)
+      }
+    }
+
     parts = Parts.of(role, first.number, second.number)
     if built(language, at, parts, text, second.end) is some(heard) { found.add(heard) }
   }
@@ -101,6 +195,10 @@ fn finish(
 // Returns the number that the parts make, if this rule is how she would say it, and the rule's
 // closing text is at `position`.
 fn built(language: Grammar, at: Size, parts: Parts, text: [u8], position: Size) -> Heard? {
+  claim every heard: Heard {
+    if is_built(language, at, parts, text, position, heard) { result == heard }
+  }
+
   used = language.rules[at]
   end = try skip(text, position, used.wording.after)
   number = try used.operation.join(parts)
@@ -112,5 +210,11 @@ fn built(language: Grammar, at: Size, parts: Parts, text: [u8], position: Size) 
 
 // Returns where `piece` ends, if the text has it at `position`.
 fn skip(text: [u8], position: Size, piece: Str) -> Size? {
+  claim if appears_at(text, piece.bytes, position) {
+    result == position + piece.size
+  } else {
+    result is none
+  }
+
   if text[position..].starts_with(piece) { position + piece.size } else { none }
 }

@@ -94,6 +94,11 @@ pub fn Rule.range(self, role: Role) -> Range {
 
 // Returns none if the rule doesn't cover the number.
 pub fn Rule.split(self, number: Number) -> Parts? {
+  claim never panics
+  claim if result is some(parts) {
+    @operation.join(parts) == number and @bigs.has(parts.big) and @smalls.has(parts.small)
+  }
+
   parts = try @operation.split(number, @unit)
   if @bigs.has(parts.big) and @smalls.has(parts.small) { parts } else { none }
 }

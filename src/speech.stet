@@ -15,12 +15,24 @@ pub fn Speech.new() -> Speech { Speech {} }
 
 // Adds one line or several, and then the warnings about the names in them.
 pub fn Speech.say(edit self, paragraph: Str) {
+  // No warning is dropped.
+  claim @text.bytes == (old @text).bytes + paragraph.bytes + "\n".bytes + (old @warnings).bytes
+
   @text.add("{paragraph}\n{@warnings}")
   @warnings.clear()
 }
 
 // Returns the name of a number that she's about to say, or none if she can't build it.
 pub fn Speech.name(edit self, language: Grammar, number: Number) -> Text? {
+  claim result == language.name(number)
+
+  // If any other number has the same name, she warns of it, unless she already has in this turn.
+  claim every other: Number {
+    if result is some(name) and other != number and language.name(other) == name {
+      (old @warned).has(name) or @warnings.size > (old @warnings).size
+    }
+  }
+
   name = try language.name(number)
   if warning(language, number, name) is some(line) and @warned.add(name) {
     @warnings.add("{line}\n")
@@ -44,6 +56,10 @@ pub fn Speech.complain(edit self, clash: Clash) {
 
 // Returns none if the name reads back as this number and no other.
 fn warning(language: Grammar, number: Number, name: Str) -> Text? {
+  claim if result is none {
+    every other: Number { (language.name(other) == name) == (other == number) }
+  }
+
   found = reading.readings(language, name) catch reading.Tangled {} { return tangled(name) }
   if found == [number] { return none }
   "Careful! “{name}” is ambiguous: it could be {alternatives(found)}."
