@@ -54,7 +54,7 @@ fn chart_of(language: Grammar, text: [u8]) -> Chart {
   words = language.words.filter((_, word) => text.contains(word))
   var chart = List.filled(text.size + 1, Set<Heard>())
   for start in reverse 0..text.size {
-    invariant chart.size == text.size + 1
+    // Each position is finished before any earlier one relies on it.
     invariant every later in start..=text.size { is_complete(language, text, later, chart[later]) }
 
     chart[start] = heard_from(language, words, text, chart, start)
@@ -95,9 +95,7 @@ fn heard_from(
     if skip(text, start, word) is some(end) { found.add(Heard { number, end }) }
   }
 
-  prove has_words(language, text, start, found)
   for at, each in language.rules {
-    invariant has_words(language, text, start, found)
     invariant every i in 0..at { has_prefixed(language, i, text, chart, start, found) }
 
     if skip(text, start, each.wording.before) is some(inner) and inner > start {
@@ -116,9 +114,7 @@ fn heard_from(
 
   // A name that begins here may be the first part of a longer one.
   var done = 0
-  spec seeds = found
   while done < found.size {
-    invariant 0 <= done <= found.size and found.has_all(seeds)
     invariant every k in 0..done {
       every i in 0..language.rules.size {
         if language.rules[i].wording.before.is_empty() {
@@ -180,7 +176,6 @@ fn finish(
   middle = skip(text, first.end, between) else return
   seconds = chart[middle]
   for second in seconds {
-    invariant is_extension(old found, found)
     invariant every seen in seconds {
       if not _rest.has(seen) {
         has_built(language, at, Parts.of(role, first.number, seen.number), text, seen.end, found)

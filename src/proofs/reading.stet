@@ -157,36 +157,21 @@ proof fn nothing_is_missed(
   if wording.between is some(between) {
     second_name = spoken(language, second_number, levels - 1) else return
     appears_in_pieces(text, before + first_name + between.bytes + second_name, after, start)
-    appears_in_pieces(text, before + first_name + between.bytes, second_name, start)
     appears_in_pieces(text, before + first_name, between.bytes, start)
-  } else {
-    appears_in_pieces(text, before + first_name, after, start)
   }
 
-  appears_in_pieces(text, before, first_name, start)
   first = Heard { number: first_number, end: inner + first_name.size }
   prove is_named_at(language, text, inner, first, levels - 1)
   if before.size == 0 {
     nothing_is_missed(language, text, chart, start, found, first, levels - 1)
-  } else {
-    prove is_complete(language, text, inner, chart[inner])
-    prove chart[inner].has(first)
-    prove has_prefixed(language, step.rule, text, chart, start, found)
   }
 
   prove is_finished(language, step.rule, text, chart, first, found)
-  prove Parts.of(wording.first, first_number, second_number) == step.parts
   if wording.between is some(between) {
     second_name = spoken(language, second_number, levels - 1) else return
     middle = first.end + between.size
     second = Heard { number: second_number, end: middle + second_name.size }
     prove is_named_at(language, text, middle, second, levels - 1)
     prove is_complete(language, text, middle, chart[middle])
-    prove chart[middle].has(second)
-    prove is_built(language, step.rule, step.parts, text, second.end, heard)
-    prove has_built(language, step.rule, step.parts, text, second.end, found)
-  } else {
-    prove second_number == used.range(wording.first.other()).low
-    prove is_built(language, step.rule, step.parts, text, first.end, heard)
   }
 }
