@@ -128,4 +128,10 @@ test "she masters a regular language with a handful of corrections" (regular: Re
 
   for number in 1..square * square { expect language.name(number) == regular.name(number) }
   expect language.name(square * square) is none
+
+  // Once the square has been multiplied by itself, no flock is too large.
+  teach(edit language, square * square, regular.name(square * square))
+  for number in [1_000_000_007, rule.largest] {
+    expect language.name(number) == regular.name(number)
+  }
 }

@@ -45,14 +45,14 @@ fn first_product_beyond(product: Rule) -> Number? {
   Number.of(try (try product.smalls.high.checked_add(1)).checked_mul(product.unit))
 }
 
-// Returns what the number could be called by piling up a unit, as in "hand hand" for five fives, if
-// that's all that stands in her way.
-pub fn piled_name(language: Grammar, number: Number) -> Text? {
+// Returns the grammar that would name the number by piling up a unit, as in "hand hand" for five
+// fives, if that's all that stands in her way.
+pub fn piled_up(language: Grammar, number: Number) -> Grammar? {
   at = try language.rules.find_where(each => first_product_beyond(each) == number)
   var bolder = copy language
   used = language.rules[at]
   bolder.rules[at] = Rule { ..used, smalls: Range { low: used.smalls.low, high: largest } }
-  bolder.name(number)
+  if bolder.name(number) is none { none } else { bolder }
 }
 
 // Returns the lowest number that she knows she'll need a word for. She counts through the small

@@ -13,8 +13,8 @@ test "for a large flock, she asks for the next unit" {
 
 test "only a unit times itself can be piled up" {
   language = fives([sums_of_five(:big), products_of_five(:small, 4)])
-  expect piled_name(language, 25) == "han han"
-  expect piled_name(language, 30) is none
+  expect piled_up(language, 25)?.name(25) == "han han"
+  expect piled_up(language, 30) is none
 }
 
 test "the first gap is found, if there is one" {

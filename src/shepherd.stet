@@ -94,8 +94,9 @@ fn Shepherd.ask(self, edit speech: Speech) {
   }
 
   speech.say("\n{opening} What do you call {digits}?")
-  if outlook.piled_name(@language, number) is some(piled) {
-    speech.say("(Or press Enter for “{piled}”, and I'll pile up words like that from now on.)")
+  if outlook.piled_up(@language, number) is some(bolder) {
+    piled = speech.quote(bolder, number)
+    speech.say("(Or press Enter for {piled}, and I'll pile up words like that from now on.)")
   } else if outlook.word_needed(@language, number) is some(needed) and needed != number {
     speech.say("(Or give me the word I lack, with {needed.with_commas()} = WORDS.)")
   }
@@ -103,7 +104,8 @@ fn Shepherd.ask(self, edit speech: Speech) {
 
 fn Shepherd.agree(edit self, edit speech: Speech) {
   number = @subject()
-  if (@language.name(number) else outlook.piled_name(@language, number)) is some(guess) {
+  offer = @language.name(number) else outlook.piled_up(@language, number)?.name(number)
+  if offer is some(guess) {
     @teach(edit speech, number, Word(guess))
   } else if @errand is none {
     speech.say("I have no guess for this one.")

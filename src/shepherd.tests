@@ -74,3 +74,8 @@ test "she gives the grammar and the rhyme on request, and when the game ends" {
   expect after(each("/rhyme", "/quit")).contains("A COUNTING RHYME")
   expect after("/quit").ends_with("Good night!\n")
 }
+
+test "an offer to pile up words comes with its warning" {
+  expect after("han ka\n10 = han han\n15 = su han\n20 = lo han\n/gate 25")
+    .contains("Careful! “han han” is ambiguous: it could be 10 or 25.")
+}
