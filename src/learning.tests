@@ -135,3 +135,12 @@ test "she masters a regular language with a handful of corrections" (regular: Re
     expect language.name(number) == regular.name(number)
   }
 }
+
+// Counting in pairs, as in the Torres Strait. Its 4 could as well be 2 × 2, until 6 settles it.
+fn pairs(n: Int) -> Text { ("ukasar ".repeat(n / 2) + "urapon".repeat(n % 2)).trim() }
+
+test "a language can repeat its unit and never multiply it" {
+  var language = Grammar {}
+  expect misses(edit language, 10, pairs) == [1, 2, 3, 4, 6]
+  expect language.name(1000) is none
+}
