@@ -33,6 +33,9 @@ pub fn Speech.name(edit self, language: Grammar, number: Number) -> Text? {
     }
   }
 
+  // A name only counts as warned of if it really was.
+  claim @warned == old @warned or @warnings.size > (old @warnings).size
+
   name = try language.name(number)
   if warning(language, number, name) is some(line) and @warned.add(name) {
     @warnings.add("{line}\n")
@@ -47,6 +50,8 @@ pub fn Speech.quote(edit self, language: Grammar, number: Number) -> Text {
 }
 
 pub fn Speech.complain(edit self, clash: Clash) {
+  claim @warned == old @warned or @text.size > (old @text).size
+
   if not @warned.add(clash.name) { return }
   @say(
     "I counted ahead and found trouble: “{clash.name}” is both {clash.first.with_commas()}"

@@ -8,7 +8,7 @@ expect_text() {
 
 fives() { printf '%s\n' ka mi su lo han 'han ka' '' '' '' 'mi han'; }
 
-# The game in README.md.
+# A language of fives, from its first word to its rhyme.
 { fives; printf '%s\n' 1001 '' '/read lo han han mi'; } | "$PROGRAM" > out
 expect_text 'I think you count by fives.'
 expect_text '1,001 sheep: “han su han han han ka”'
