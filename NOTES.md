@@ -13,3 +13,28 @@
 4. The grammar that she writes is enough to rebuild every word that I taught.
 5. If my language is regular, she soon guesses it, and then needs no more corrections.
 6. Nothing that I type ends the game by accident, and a slip can be taken back.
+
+## Other rules
+- A flock has from 1 to 9,223,372,036,854,775,807 sheep. There's no word for zero.
+- Capitals, hyphens and spaces all tell names apart. Runs of spaces and the two ways of typing an
+  accent don't. A name can't have control characters.
+- A line that looks like a number or begins with `/` is never a name, unless it follows `12 =`.
+  Anything else is one, even "yes", though she then points out `/undo`.
+- Each number has one name, and the latest lesson wins. Two numbers may be given the same name.
+- A guess becomes a lesson only when it's accepted. `/count` and `/say` teach her nothing.
+- She keeps her theory while it foresees each lesson, and otherwise starts again from all the words.
+- One word is enough for a rule if both of its parts are plain to hear. It takes two if a part is
+  unspoken, as ten is in "fourteen", or if the rule is to cover only some of the cases.
+- A fresh word for a round number, above the regular ones, is taken for a new unit. On a hunch, she
+  adds to it and multiplies it as she does the unit below.
+- A shortfall is at most half of its unit, and either divides the unit or is at most five.
+- She repeats a unit, as in XXX, about twice as often as she has heard it repeated, and then asks for
+  a word. A language that never multiplies can't name every flock.
+- A multiple of a unit that she multiplies is never said as a sum or a shortfall of a smaller unit.
+- She doesn't know place value, so "one two" for 12 is learned one row of ten at a time.
+- She asks for a word if a name would be built more than 200 levels deep, as happens when rules go
+  round in a circle.
+- If a name has over a thousand partial readings, she says that she has lost count, and lists none.
+- Unasked, she looks for clashes among the taught numbers, the first thousand and the next thousand,
+  and complains of the first. The grammar's last lines come from such a search too, not from a proof.
+- The rhyme counts from 1 to 20, or until her first gap, and needs at least 4.
