@@ -39,6 +39,16 @@ pub fn Grammar.step(self, number: Number) -> Step? {
   none
 }
 
+// The units whose multiples `step` keeps from the rule at `at`, in order. It leaves out a multiple
+// of the rule's own unit, which a sum or a shortfall couldn't make anyway.
+pub fn Grammar.round_units(self, at: Size) -> List<Number> {
+  used = @rules[at]
+  if used.operation is not :plus | :minus { return [] }
+
+  products = @rules[..at].filter(each => each.operation is :times and each.unit % used.unit != 0)
+  Set.of(products.map(each => each.unit)).keys().sorted()
+}
+
 // What it means for a number to have a name: it was taught, or a rule words the names of its parts.
 pub spec fn spoken(language: Grammar, number: Number, levels: Int) -> [u8]? {
   decreases max(levels, 0)

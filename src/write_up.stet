@@ -4,7 +4,7 @@ import ./describe { describe_example, describe_rule, describe_units }
 import ./grammar { Grammar }
 import ./outlook
 import ./rule { Number }
-import ./speech { Speech }
+import ./speech { Speech, listed }
 
 pub fn write_grammar(edit speech: Speech, language: Grammar) {
   if language.words.is_empty() { return speech.say("I have no words to write about yet.") }
@@ -60,9 +60,13 @@ fn write_rules(edit speech: Speech, language: Grammar) {
   for at, used in language.rules.reversed() {
     example = describe_example(edit speech, language, used).map(text => "For example, {text}.")
     label = "{at + 1}.".pad_start(4)
-    speech.say(
-      "{label} {describe_rule(edit speech, language, used)}\n"
-        + "     {example else "This is only a hunch."}"
-    )
+    var lines: List<Text> = ["{label} {describe_rule(edit speech, language, used)}"]
+    barred = language.round_units(language.rules.size - 1 - at).map(unit => unit.with_commas())
+    if not barred.is_empty() {
+      lines.push("It never makes a multiple of {listed(barred, "or")}.")
+    }
+
+    lines.push(example else "This is only a hunch.")
+    speech.say(lines.join("\n     "))
   }
 }

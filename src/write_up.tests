@@ -1,4 +1,6 @@
+import ./languages { english, french, german, japanese, latin, roman, yan_tan }
 import ./learning
+import ./reader { read_grammar }
 import ./samples { fives }
 
 fn written(language: Grammar) -> Text {
@@ -45,4 +47,89 @@ test "it says when nothing is out of reach, and where names clash" {
   text = written(taught([(6, "ka han"), (20, "lo han"), (25, "han han")]))
   expect text.contains("I've found no flock too large to name.")
   expect text.contains("“mi han” is both 7 and 10")
+}
+
+// A reader of the printed grammar names the numbers as she does, and is stuck where she is.
+fn check_printed(language: Grammar, last: Int) {
+  stranger = read_grammar(written(language))
+  for number, word in language.words { expect stranger.name(number) == word }
+  for number in 1..=last {
+    expect (number, stranger.name(number)) == (number, language.name(number))
+  }
+
+  expect stranger.name(rule.largest) == language.name(rule.largest)
+}
+
+test "the grammar says when a rule gives way to a larger unit" {
+  var language = Grammar {}
+  words = ["wan", "tu", "tu wan", "tu tu", "luka", "luka wan", "luka tu", "luka tu wan"]
+  for at, word in words { learning.teach(edit language, at + 1, word) }
+  learning.teach(edit language, 29, "mute luka tu tu")
+
+  expect language.name(25) is none
+  check_printed(language, 200)
+  expect written(language)
+    .contains("  1. “[A] wan” is A + 1 (A = 2, 4, 6, …)\n     It never makes a multiple of 5.\n")
+}
+
+fn check_counting(last: Int, name: fn(Int) -> Text) {
+  var language = Grammar {}
+  for number in 1..=last { learning.teach(edit language, number, name(number)) }
+  check_printed(language, 10 * last)
+}
+
+test "real languages can be spoken from their printed grammars" {
+  check_counting(120, english)
+  check_counting(120, japanese)
+  check_counting(120, roman)
+  check_counting(99, french)
+  check_counting(99, german)
+  check_counting(97, latin)
+  check_counting(20, yan_tan)
+}
+
+type Small = Int where 1 <= it <= 12
+
+table Joint | text: Str {
+  glued     | ""
+  spaced    | " "
+  linked    | "-na-"
+}
+
+// Most lessons are built from names that she already has, so that she finds rules in them.
+type Lesson =
+  | root(Small)
+  | sum(Small, Joint, Small)
+  | product(Small, Joint, Small)
+  | shortfall(Small, Joint, Small)
+  | suffixed(Small, Small)
+
+type Lessons = List<Lesson> where it.size <= 12
+
+fn Lesson.pair(self, language: Grammar) -> (Int, Text) {
+  match self {
+    :root(n) => (n, root_word(n))
+    :sum(a, joint, b) => (a + b, joined(language, a, joint, b))
+    :product(a, joint, b) => (a * b, joined(language, a, joint, b))
+    :shortfall(a, joint, b) => (max((a - b).abs(), 1), "un{joined(language, a, joint, b)}")
+    :suffixed(a, b) => (a + b, "{language.name(b) else root_word(b)}teen")
+  }
+}
+
+fn root_word(n: Small) -> Text {
+  ["ka", "mi", "su", "lo", "han", "ru", "ti", "wo", "bi", "ze", "fu", "dy"][n - 1]
+}
+
+fn joined(language: Grammar, a: Small, joint: Joint, b: Small) -> Text {
+  (language.name(a) else root_word(a)) + joint.text + (language.name(b) else root_word(b))
+}
+
+test "any language can be spoken from its printed grammar" (lessons: Lessons) {
+  var language = fives([])
+  for lesson in lessons {
+    (number, word) = lesson.pair(language)
+    learning.teach(edit language, number, word)
+  }
+
+  check_printed(language, 150)
 }
