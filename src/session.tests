@@ -1,4 +1,6 @@
 // Whole games of generated moves, checked against a plain record of what was taught.
+import ./outlook
+import ./reader { read_grammar }
 import ./rule { largest }
 import ./shepherd { Shepherd }
 
@@ -25,9 +27,15 @@ table Sound | text: Str {
   dash      | "-"
 }
 
+// A word is a few sounds, or two of her own names, so that it may fit a rule or clash with one.
+type Coinage = sounds(Sound, Sound?, Sound?) | joined(Flock, Flock) | same_as(Flock)
+
 type Move =
-  | teach(Flock, Sound, Sound?, Sound?)
+  | enter
+  | answer(Coinage)
+  | teach(Flock, Coinage)
   | say(Flock)
+  | read(Coinage)
   | forget(Flock)
   | undo
   | gate(Flock)
@@ -35,76 +43,233 @@ type Move =
   | grammar
   | rhyme
 
-fn word_of(first: Sound, second: Sound?, third: Sound?) -> Text {
-  "{first.text}{second?.text else ""}{third?.text else ""}".words().list().join(" ")
-}
-
-fn started(opening: Str) -> Shepherd {
-  var keeper = Shepherd()
-  for line in opening.lines() { _ = keeper.hear(line.bytes) }
-  keeper
-}
-
 table Opening | script: Str {
   blank       | ""
   clear       | "ka\nmi\nsu\nlo\nhan\nhan ka\n15 = su han"
   muddled     | "ka\nmi\nsu\nlo\nhan\nkahan\n20 = lohan\n25 = hanhan"
   tally       | "ka\nkaka"
+  offered     | "ka\nmi\nsu\nlo\nhan\nhan ka\n15 = su han\n1001"
+  two_units   | "wan\ntu\ntu wan\ntu tu\nluka\nluka wan\n/gate 25"
 }
 
-test "she keeps every lesson, and owns up to every clash" (opening: Opening, moves: List<Move>) {
-  var keeper = started(opening.script)
-  var taught = Map.of_pairs(keeper.language.words.map((number, word) => (Int(number), "{word}")))
-  var past = List<Map<Int, Text>>()
-  for move in moves {
-    match move {
-      :teach(flock, first, second, third) => {
-        past.push(taught)
-        word = word_of(first, second, third)
-        taught[flock.size] = word
-        _ = keeper.hear("{flock.size} = {word}".bytes)
-      }
-      :forget(flock) => {
-        if taught.has(flock.size) { past.push(taught) }
-        _ = taught.swap_remove(flock.size)
-        _ = keeper.hear("/forget {flock.size}".bytes)
-      }
-      :undo => {
-        taught = past.pop() else continue
-        _ = keeper.hear("/undo".bytes)
-      }
-      :say(flock) => check_saying(edit keeper, flock.size)
-      :gate(flock) => _ = keeper.hear("/gate {flock.size}".bytes)
-      :count => _ = keeper.hear("/count".bytes)
-      :grammar => _ = keeper.hear("/grammar".bytes)
-      :rhyme => _ = keeper.hear("/rhyme".bytes)
+// What her last reply asks for, as the player reads it. Enter accepts `offer`.
+data Question { number: Int, offer: Text?, is_piled_up: Bool }
+
+fn question_in(reply: Str) -> Question {
+  paragraph = reply.cut_last_text("\n\n").1 else reply
+  if between(paragraph, "I say “", "”") is some(guess) {
+    number = number_between(paragraph, "Sheep ", ".")
+    return Question { number, offer: guess, is_piled_up: false }
+  }
+
+  offer = between(paragraph, "(Or press Enter for “", "”")
+  number = number_between(paragraph, "What do you call ", "?")
+  Question { number, offer, is_piled_up: offer is not none }
+}
+
+fn between(text: Str, opening: Str, closing: Str) -> Text? {
+  "{(try text.cut_text(opening).1).cut_text(closing).0}"
+}
+
+fn number_between(text: Str, opening: Str, closing: Str) -> Int {
+  between(text, opening, closing)?.replace(",", "").to_int() else panic("she names a number")
+}
+
+// How things stood before a lesson, for /undo to restore.
+data Earlier { taught: Map<Int, Text>, names: List<Text?> }
+
+data Game { keeper: Shepherd, reply: Text, taught: Map<Int, Text>, past: List<Earlier> = [] }
+
+fn Game.new(opening: Opening) -> Game {
+  var game = Game { keeper: Shepherd(), reply: Shepherd().greet(), taught: Map() }
+  for line in opening.script.lines() {
+    if line.cut_text(" = ") is (digits, some(word)) {
+      game.teach(line, digits.to_int() else panic("a lesson has a number"), word)
+    } else if line.starts_with("/") or line.to_int() is not none {
+      game.type_line(line)
+    } else {
+      game.teach(line, question_in(game.reply).number, line)
     }
   }
 
-  expect keeper.language.words.size == taught.size
-  for number, word in taught {
-    expect keeper.hear("{number}".bytes).starts_with("{number.with_commas()} sheep: “{word}”\n")
+  game
+}
+
+// The numbers whose names the tests count through.
+const counted: List<Int> = List.filled_by(199, at => at + 1) + [1001, 1 << 62, largest]
+
+fn Game.name(self, number: Int) -> Text? { @keeper.language.name(number) }
+fn Game.names(self) -> List<Text?> { counted.map(number => @name(number)) }
+
+fn Game.coin(self, coinage: Coinage) -> Text {
+  match coinage {
+    :sounds(first, second, third) =>
+      "{first.text}{second?.text else ""}{third?.text else ""}".words().list().join(" ")
+    :joined(first, second) => "{@short_name(first)} {@short_name(second)}"
+    :same_as(flock) => @short_name(flock)
   }
+}
+
+// Joining long names again and again would double their size each time.
+fn Game.short_name(self, flock: Flock) -> Text {
+  if @name(flock.size) is some(name) and name.size <= 30 { name } else { "zo" }
+}
+
+// Whatever was typed, she still has exactly the lessons, and guesses just when she has a name.
+fn Game.type_line(edit self, line: Str) {
+  @reply = @keeper.hear(line.bytes)
+  expect @keeper.language.words.size == @taught.size
+  for number, word in @taught { expect @name(number) == word }
+
+  question = question_in(@reply)
+  expect not @taught.has(question.number)
+  expect @name(question.number) == if question.is_piled_up { none } else { question.offer }
+}
+
+// Types a line that only looks at what she knows.
+fn Game.look(edit self, line: Str) {
+  before = @keeper.language
+  @type_line(line)
+  expect @keeper.language == before
+}
+
+fn Game.remember(edit self) { @past.push(Earlier { taught: @taught, names: @names() }) }
+
+fn Game.teach(edit self, line: Str, number: Int, word: Str) {
+  @remember()
+  @taught[number] = word
+  @type_line(line)
+  expect @reply.contains("{number.with_commas()} is “{word}”")
+}
+
+fn Game.play(edit self, move: Move) {
+  match move {
+    :enter => @press_enter()
+    :answer(coinage) => {
+      word = @coin(coinage)
+      @teach(word, question_in(@reply).number, word)
+    }
+    :teach(flock, coinage) => {
+      word = @coin(coinage)
+      @teach("{flock.size} = {word}", flock.size, word)
+    }
+    :say(flock) => @say(flock.size)
+    :read(coinage) => @read(@coin(coinage))
+    :forget(flock) => {
+      if @taught.has(flock.size) { @remember() }
+      _ = @taught.swap_remove(flock.size)
+      @type_line("/forget {flock.size}")
+    }
+    :undo => @undo()
+    :gate(flock) => @look("/gate {flock.size}")
+    :count => @look("/count")
+    :grammar => {
+      @look("/grammar")
+      stranger = read_grammar(@reply)
+      for number in counted { expect stranger.name(number) == @name(number) }
+    }
+    :rhyme => @look("/rhyme")
+  }
+}
+
+// Enter teaches her what she offered, and she then says what she was about to.
+fn Game.press_enter(edit self) {
+  question = question_in(@reply)
+  offer = question.offer else return @look("")
+
+  var promised = copy @keeper.language
+  if question.is_piled_up {
+    promised = outlook.piled_up(promised, question.number) else panic("she offered it")
+  }
+
+  @teach("", question.number, offer)
+  for number in counted {
+    expect (number, @name(number)) == (number, promised.name(number))
+  }
+}
+
+fn Game.undo(edit self) {
+  earlier = @past.pop() else return @look("/undo")
+  @taught = earlier.taught
+  @type_line("/undo")
+  expect @names() == earlier.names
 }
 
 // She asks for a word, or says the number with a warning if counting finds another of that name.
-fn check_saying(edit keeper: Shepherd, number: Int) {
-  answer = keeper.hear("{number}".bytes)
-  name = keeper.language.name(number) else {
-    expect answer.contains("I need a new word.")
+fn Game.say(edit self, number: Int) {
+  @look("{number}")
+  name = @name(number) else {
+    expect @reply.contains("I need a new word.")
     return
   }
 
-  expect answer.starts_with("{number.with_commas()} sheep: “{name}”\n")
-  for other in 1..200 {
-    if other != number and keeper.language.name(other) == name {
-      expect answer.contains("Careful! “{name}” is ambiguous")
+  expect @reply.starts_with("{number.with_commas()} sheep: “{name}”\n")
+  for other in counted {
+    if other != number and @name(other) == name {
+      expect @reply.contains("Careful! “{name}” is ambiguous")
     }
+  }
+}
+
+// She gives only numbers that have the name, and misses none that counting finds.
+fn Game.read(edit self, word: Str) {
+  @look("/read {word}")
+  (line, _) = @reply.cut('\n')
+  if line.ends_with("I lose count.") { return }
+
+  given = numbers_in(line.cut_last_text("”").1 else panic("she repeats the name"))
+  for number in given { expect @name(number) == word }
+  expect line.contains("is ambiguous") == (given.size > 1)
+  if line.ends_with(" other numbers.") { return }
+
+  for number in counted { expect given.has(number) == (@name(number) == word) }
+}
+
+// The flock sizes in a list such as "7, 10 or 1,200". In "or 2 other numbers", 2 isn't one.
+fn numbers_in(text: Str) -> List<Int> {
+  list = if text.ends_with(" other numbers.") { text.cut_last_text(" or ").0 } else { text }
+  list.words().filter_map(word => word.trim_suffix(".").replace(",", "").to_int())
+}
+
+test "she keeps every lesson, and owns up to every clash" (opening: Opening, moves: List<Move>) {
+  set_time_limit(120s)
+  var game = Game(opening)
+  for move in moves { game.play(move) }
+  for number, _ in copy game.taught { game.say(number) }
+}
+
+type FewMoves = List<Move> where it.size <= 5
+
+// After /undo, the game goes on as if the slip had never been typed.
+test "/undo leaves no trace of a slip" (
+  opening: Opening,
+  flock: Flock,
+  slip: Coinage?,
+  later: FewMoves,
+) {
+  var game = Game(opening)
+  game.look("/count")  // This ends any errand, as /undo does.
+
+  var twin = copy game
+  if slip is some(coinage) {
+    twin.play(:teach(flock, coinage))
+  } else if twin.taught.has(flock.size) {
+    twin.play(:forget(flock))
+  } else {
+    return
+  }
+
+  twin.undo()
+  for move in later {
+    expect question_in(twin.reply) == question_in(game.reply)
+    game.play(move)
+    twin.play(move)
+    expect twin.keeper.language == game.keeper.language
   }
 }
 
 test "no line but /quit ends the game" (opening: Opening, bytes: List<u8>, text: Text) {
-  var keeper = started(opening.script)
+  var keeper = Game(opening).keeper
   for line in [bytes, copy text.bytes] {
     expect not keeper.hear(line).is_empty()
     expect not keeper.has_left or line.utf8_lossy().contains("/quit")
