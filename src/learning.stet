@@ -23,7 +23,8 @@ pub fn forget(edit language: Grammar, number: Number) {
 }
 
 fn rules_for(words: Map<Number, Word>) -> List<Rule> {
-  var language = Grammar { words }
+  // Ties go by the order of the words, which /forget and /undo shuffle.
+  var language = Grammar { words: Map.of_pairs(words.map((n, word) => (n, word)).sorted()) }
   _ = add_best_rules(edit language)
 
   // A hunch can name the parts of a word, and so reveal a rule that was hidden.

@@ -91,6 +91,17 @@ test "the rules and the unexplained words are enough to rebuild every lesson" (
   }
 }
 
+test "the order of the words makes no difference to the rules" (
+  lessons: List<(Lesson, Syllable, Syllable?)>,
+) {
+  words = Map.of(lessons, ((number, first, second)) => {
+    (Number(number), Word("{first.text}{second?.text else ""}"))
+  })
+
+  backward = Map.of_pairs(words.map((number, word) => (number, word)).reversed())
+  expect rules_for(words) == rules_for(backward)
+}
+
 table Joint | text: Str {
   glued     | ""
   spaced    | " "

@@ -59,6 +59,12 @@ test "a slip can be taken back" {
   expect after("/forget 9").starts_with("You haven't taught me 9.\n")
 }
 
+test "a word that was forgotten and restored counts as it did before" {
+  // Either “mi” could be the 18, so the two rules tie.
+  expect after("18 = mi\n/forget 1\n/undo\n20 = mi-mi") == after("18 = mi\n20 = mi-mi")
+  expect after("18 = mi\n/forget 2\n/undo\n20 = mi-mi") == after("18 = mi\n20 = mi-mi")
+}
+
 test "the gate starts again after the largest number" {
   expect after("/gate {rule.largest}\nlast").ends_with("What do you call 6?\n")
 }
