@@ -3,7 +3,8 @@
 ## Open questions
 - The spec says both that she can say any flock size in the end, and that she asks for a new word
   when her rules can't build a number. Here she asks when a multiplier would reach its own unit
-  (five fives), and offers to pile up the old word. Once that's accepted, nothing is out of reach.
+  (five fives), and offers to pile up the old word. Once that's accepted, nothing is out of reach
+  in a language whose rules name every number below that one.
 - The spec doesn't ask for a language to be kept between runs, so nothing is saved.
 
 ## What must always hold
@@ -22,7 +23,8 @@
   Anything else is one, even "yes", though she then points out `/undo`.
 - Each number has one name, and the latest lesson wins. Two numbers may be given the same name.
 - A guess becomes a lesson only when it's accepted. `/count` and `/say` teach her nothing.
-- She keeps her theory while it foresees each lesson, and otherwise starts again from all the words.
+- She keeps her theory while it foresees each lesson, and otherwise starts again from all the words,
+  whatever order they came in. Accepting an offer to pile up words changes just that one rule.
 - One word is enough for a rule if both of its parts are plain to hear. It takes two if a part is
   unspoken, as ten is in "fourteen", or if the rule is to cover only some of the cases.
 - A fresh word for a round number, above the regular ones, is taken for a new unit. On a hunch, she

@@ -2,6 +2,7 @@
 import ./clues { Proposal }
 import ./grammar { Grammar, Word }
 import ./hunches
+import ./outlook
 import ./rule { Number, Rule }
 
 // Takes in one word. She keeps a theory that foresaw it, and otherwise thinks again from scratch.
@@ -15,6 +16,19 @@ pub fn teach(edit language: Grammar, number: Number, word: Word) {
   was_foreseen = language.name(number) == word
   language.words[number] = word
   if not was_foreseen { language.rules = rules_for(language.words) }
+}
+
+// Returns the language once her guess for the number is accepted, or else her offer to pile up
+// words. She keeps the theory that made it. Returns none if she has neither.
+pub fn accepted(language: Grammar, number: Number) -> Grammar? {
+  var theory = if language.name(number) is none {
+    try outlook.piled_up(language, number)
+  } else {
+    copy language
+  }
+
+  theory.words[number] = Word(try theory.name(number))
+  theory
 }
 
 pub fn forget(edit language: Grammar, number: Number) {

@@ -104,9 +104,8 @@ fn Shepherd.ask(self, edit speech: Speech) {
 
 fn Shepherd.agree(edit self, edit speech: Speech) {
   number = @subject()
-  offer = @language.name(number) else outlook.piled_up(@language, number)?.name(number)
-  if offer is some(guess) {
-    @teach(edit speech, number, Word(guess))
+  if learning.accepted(@language, number) is some(revised) {
+    @take_in(edit speech, number, revised)
   } else if @errand is none {
     speech.say("I have no guess for this one.")
   } else {
@@ -116,12 +115,18 @@ fn Shepherd.agree(edit self, edit speech: Speech) {
 }
 
 fn Shepherd.teach(edit self, edit speech: Speech, number: Number, word: Word) {
-  before = @language
+  var revised = copy @language
+  learning.teach(edit revised, number, word)
+  @take_in(edit speech, number, revised)
+}
+
+// `revised` is her language after a lesson about the number.
+fn Shepherd.take_in(edit self, edit speech: Speech, number: Number, take revised: Grammar) {
   @remember(number)
-  learning.teach(edit @language, number, word)
+  before = replace(edit @language, revised)
   @gate = @untaught_from(@gate)
   reaction.react(edit speech, before, @language, number)
-  if before.name(number) != word { @look_ahead(edit speech) }
+  if before.name(number) != @language.name(number) { @look_ahead(edit speech) }
 }
 
 fn Shepherd.forget(edit self, edit speech: Speech, number: Number) {

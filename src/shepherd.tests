@@ -31,6 +31,16 @@ test "piling up a unit lets her say any number" {
   expect after("han ka\n10 = mi han\n1001\n").contains("\n1,001 sheep: “han su han han han ka”\n")
 }
 
+test "she keeps to an accepted offer, even if another rule could explain its name" {
+  var keeper = Shepherd()
+  for line in ["ka", "mi", "mi-ka", "5 = mi-mi-ka"] { _ = keeper.hear(line.bytes) }
+  expect keeper.hear("27".bytes).contains("(Or press Enter for “mi-mi-ka”")
+
+  // She used to learn afresh here, and could drop a rule or ask for the next power, and the next.
+  answer = keeper.hear([])
+  expect answer.contains("is B × 3 (B = 1 or more)") and not answer.contains("Dropped")
+}
+
 test "Enter drops a question that she has no guess for" {
   expect after("1000\n") == "Never mind. Back to the gate.\n\nSheep 6. What do you call 6?\n"
 }
