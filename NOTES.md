@@ -18,7 +18,8 @@
 ## Other rules
 - A flock has from 1 to 9,223,372,036,854,775,807 sheep. There's no word for zero.
 - Capitals, hyphens and spaces all tell names apart. Runs of spaces and the two ways of typing an
-  accent don't. A name can't have control characters.
+  accent don't. A name can't have control characters, or begin with an accent that has no letter.
+- No rule puts an accent or another mark on a part's last letter, so such words are learned singly.
 - A line that looks like a number or begins with `/` is never a name, unless it follows `12 =`.
   Anything else is one, even "yes", though she then points out `/undo`.
 - Each number has one name, and the latest lesson wins. Two numbers may be given the same name.

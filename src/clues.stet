@@ -1,7 +1,7 @@
 // Looks inside the words that aren't explained yet, and proposes rules that could have built them.
 import ./grammar { Grammar }
 import ./reading
-import ./rule { Number, Operation, Parts, Range, Role, Rule, Wording, largest }
+import ./rule { Number, Operation, Parts, Range, Role, Rule, Wording, clings, largest }
 
 // What a word seems to be made of. It's a rule that doesn't yet say which numbers it covers.
 data Pattern { operation: Operation, unit: Number, wording: Wording, unspoken: Number? }
@@ -127,7 +127,7 @@ fn wordings(word: Str, first: Role, name: Str, other_name: Text?) -> List<Wordin
     found.push(Wording { before, first, between, after })
   }
 
-  found
+  found.filter(wording => not clings(wording.between else "") and not clings(wording.after))
 }
 
 // A short name can turn up inside a longer word by chance. One word is enough to go on only if it

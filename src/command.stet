@@ -1,7 +1,7 @@
 // Makes sense of one line that the inventor typed.
 import unicode
 import ./grammar { Word }
-import ./rule { Number, largest }
+import ./rule { Number, clings, largest }
 
 pub type Command =
   | agree         // an empty line
@@ -18,12 +18,13 @@ pub type Command =
   | help
   | quit
 
-pub type Mistake = unreadable | not_a_flock | no_words | unknown_command
+pub type Mistake = unreadable | not_a_flock | no_words | loose_accent | unknown_command
 
 pub table explain(mistake: Mistake) -> Text {
   :unreadable      => "I can't pronounce that. Please use plain text, with no control characters."
   :not_a_flock     => "I need a flock size there, in digits, from 1 to {largest.with_commas()}."
   :no_words        => "I need some words there."
+  :loose_accent    => "I can't pronounce an accent that has no letter before it."
   :unknown_command => "I don't know that command. /help lists them."
 }
 
@@ -88,7 +89,10 @@ fn parse_number(text: Str) -> Number {
   Number.of(number) else fail Mistake.not_a_flock
 }
 
-fn parse_word(text: Str) -> Word { Word.of(text) else fail Mistake.no_words }
+fn parse_word(text: Str) -> Word {
+  if clings(text) { fail Mistake.loose_accent }
+  Word.of(text) else fail Mistake.no_words
+}
 
 // Any word can name a number, but these were more likely meant as a reply.
 pub fn looks_like_command(word: Str) -> Bool {

@@ -26,6 +26,7 @@ test "a slip is never taken for a name" {
   ) fails Mistake.not_a_flock
 
   expect parse(each("5 =", "/read")) fails Mistake.no_words
+  expect parse(each("\u{301}a", "5 = \u{301}")) fails Mistake.loose_accent
   expect parse(each("/", "/sya 5", "/undo 5")) fails Mistake.unknown_command
   expect parse("a\u{1b}[A") fails Mistake.unreadable
   expect parse([0xff]) fails Mistake.unreadable

@@ -1,4 +1,5 @@
 // One rule of a counting system: how it splits a number in two, and how it words the parts.
+import unicode
 
 // The size of a flock.
 pub type Number = Int where it >= 1
@@ -83,6 +84,15 @@ pub fn Wording.fill(self, first: Str, second: Str) -> Text {
   "{@before}{first}{between}{second}{@after}"
 }
 
+// Whether the text begins with something that may merge into the letter before it: an accent or
+// another mark, or the rest of a Korean or Kirat Rai syllable. A name that was built with such a
+// seam would be respelled when it's typed back, and could look just like another name.
+pub fn clings(text: Str) -> Bool {
+  c = text.chars.first() else return false
+  unicode.category(c) is :nonspacing_mark | :spacing_mark | :enclosing_mark
+    or c is '\u{1161}'..='\u{11c2}' | '\u{16d67}'..='\u{16d68}'
+}
+
 // A part that isn't spoken can have only one value, or a listener couldn't tell what it was.
 pub data Rule { operation: Operation, unit: Number, bigs: Range, smalls: Range, wording: Wording }
   where wording.between is not none
@@ -110,3 +120,14 @@ expect Operation.plus.split(17, 5) == Parts { big: 15, small: 2 }
 expect Operation.plus.split(3, 5) is none
 expect Operation.again.split(5, 5) is none
 expect Operation.minus.split(largest, 10) is none
+
+test "every character that merges into the one before it clings" {
+  for code in 0..0x20000 {
+    whole = "{Char.of(u32(code)) else continue}"
+    pieces = unicode.nfd(whole)
+    if unicode.nfc(pieces) != whole { continue }
+    for piece in pieces.char_list()[1..] { expect clings("{piece}") }
+  }
+
+  expect not clings(each("", "ká", " ka", "-", "십"))
+}

@@ -61,6 +61,13 @@ test "she reads a name back" {
   expect after("ka\n/read ka").starts_with("“ka” is ambiguous: it could be 1 or 6.\n")
 }
 
+test "she builds no name that would be respelled when it's typed back" {
+  // X and q have no accented forms, but “su” and this accent would be read as “sú”.
+  script = "1 = x\n2 = q\nhan x\n11 = x\u{301}\n12 = q\u{301}"
+  expect after("{script}\n13").contains("I need a new word.")
+  expect after("{script}\n12").starts_with("12 sheep: “q\u{301}”\n")
+}
+
 test "a slip can be taken back" {
   expect after("han ka\nyes").contains("/undo it")
   expect after("han ka\nyes\n/undo").ends_with("I say “han mi”. Right? (Enter, or correct me)\n")
