@@ -1,4 +1,6 @@
 // Whole games of generated moves, checked against a plain record of what was taught.
+import ./grammar { Grammar }
+import ./listener { check_warnings, numbers_in }
 import ./outlook
 import ./reader { read_grammar }
 import ./rule { largest }
@@ -115,7 +117,8 @@ fn Game.short_name(self, flock: Flock) -> Text {
   if @name(flock.size) is some(name) and name.size <= 30 { name } else { "zo" }
 }
 
-// Whatever was typed, she still has exactly the lessons, and guesses just when she has a name.
+// Whatever was typed, she still has exactly the lessons, guesses just when she has a name, and
+// owns up to each shared name that she prints.
 fn Game.type_line(edit self, line: Str) {
   @reply = @keeper.hear(line.bytes)
   expect @keeper.language.words.size == @taught.size
@@ -124,6 +127,22 @@ fn Game.type_line(edit self, line: Str) {
   question = question_in(@reply)
   expect not @taught.has(question.number)
   expect @name(question.number) == if question.is_piled_up { none } else { question.offer }
+
+  // An offer is a name in the language that she would have if it were accepted.
+  (rest, offer) = @reply.cut_text("(Or press Enter for ")
+  _ = check_warnings(rest, @keeper.language, counted)
+  if offer is some(text) {
+    earlier = rest.lines().filter(each => each.contains("“{question.offer else ""}” is ambiguous"))
+    warned = if text.contains("Careful!") { "{text}" } else { "{text}{earlier.join("\n")}" }
+    _ = check_warnings(warned, @promised(), counted)
+  }
+}
+
+// Her language as it will be if the player presses Enter.
+fn Game.promised(self) -> Grammar {
+  question = question_in(@reply)
+  if not question.is_piled_up { return @keeper.language }
+  outlook.piled_up(@keeper.language, question.number) else panic("she offered it")
 }
 
 // Types a line that only looks at what she knows.
@@ -177,11 +196,7 @@ fn Game.press_enter(edit self) {
   question = question_in(@reply)
   offer = question.offer else return @look("")
 
-  var promised = copy @keeper.language
-  if question.is_piled_up {
-    promised = outlook.piled_up(promised, question.number) else panic("she offered it")
-  }
-
+  promised = @promised()
   @teach("", question.number, offer)
   for number in counted {
     expect (number, @name(number)) == (number, promised.name(number))
@@ -225,17 +240,23 @@ fn Game.read(edit self, word: Str) {
   for number in counted { expect given.has(number) == (@name(number) == word) }
 }
 
-// The flock sizes in a list such as "7, 10 or 1,200". In "or 2 other numbers", 2 isn't one.
-fn numbers_in(text: Str) -> List<Int> {
-  list = if text.ends_with(" other numbers.") { text.cut_last_text(" or ").0 } else { text }
-  list.words().filter_map(word => word.trim_suffix(".").replace(",", "").to_int())
-}
-
 test "she keeps every lesson, and owns up to every clash" (opening: Opening, moves: List<Move>) {
   set_time_limit(120s)
   var game = Game(opening)
   for move in moves { game.play(move) }
   for number, _ in copy game.taught { game.say(number) }
+}
+
+// In this language 7 and 10 share a name, and so do many others.
+test "a shared name is warned of wherever she prints it" {
+  var game = Game(:muddled)
+  game.look("/gate 7")
+  line = each("/gate 7", "10", "/count", "/rhyme", "/grammar", "/quit", "10 = mihan", "30 = ka")
+  reply = game.keeper.hear(line.bytes)
+
+  // Her next question would bring a warning of its own.
+  before_question = reply.cut_text("\n\nSheep ").0
+  expect check_warnings(before_question, game.keeper.language, counted) > 0
 }
 
 type FewMoves = List<Move> where it.size <= 5

@@ -1,5 +1,6 @@
 // The conversation: she asks about one number at a time, and answers each line.
 import ./command { Command }
+import ./doubt { alternatives, tangled }
 import ./grammar { Grammar, Word }
 import ./learning
 import ./outlook { Clash }
@@ -7,7 +8,7 @@ import ./reaction
 import ./reading
 import ./rhyme
 import ./rule { Number, Rule }
-import ./speech { Speech, alternatives, tangled }
+import ./speech { Speech }
 import ./write_up
 
 // How many sheep she counts by herself when she's asked to.
@@ -169,7 +170,7 @@ fn Shepherd.look_ahead(edit self, edit speech: Speech) {
   if clash == @complaint { return }
 
   match clash {
-    some(found) => speech.complain(found)
+    some(found) => speech.complain(@language, found)
     none => speech.say("I can't see any clash ahead now. Thank you.")
   }
 

@@ -55,6 +55,18 @@ test "she complains of a clash ahead, once, and notices when it's mended" {
   expect after("{clash}\n20 = lo-han").contains("I can't see any clash ahead now.")
 }
 
+test "a complaint of two numbers doesn't hide a third that has the name" {
+  undone = after("han ka\n20 = han mi\n30 = han mi\n/forget 6\n/undo")
+  expect undone.contains("“han mi” is both 7 and 20")
+  expect undone.contains("“han mi” is ambiguous: it could be 7, 20 or 30.")
+}
+
+test "a warning about a name doesn't stand in for one about an offer that has the same name" {
+  answer = after("han ka\n10 = han han\n15 = su han\n20 = lo han\n23 = han han\n/gate 25\n/grammar")
+  expect answer.contains("“han han” is ambiguous: it could be 10 or 23.")
+  expect answer.contains("“han han” is ambiguous: it could be 10, 23 or 25.")
+}
+
 test "she reads a name back" {
   expect after("han ka\n/read han lo").starts_with("“han lo” is 9 sheep.\n")
   expect after("han ka\n/read lo han").starts_with("I wouldn't call any number “lo han”.\n")

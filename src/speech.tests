@@ -22,6 +22,3 @@ test "a name with too many readings to follow still gets a warning" {
   expect spoken([1_000_000_000_000_031]).contains("is ambiguous")
   expect spoken([largest]).ends_with("in so many places that I lose count.\n")
 }
-
-expect alternatives([7, 10, 2600]) == "7, 10 or 2,600"
-expect alternatives([1, 2, 3, 4, 5, 6, 7]) == "1, 2, 3, 4, 5 or 2 other numbers"

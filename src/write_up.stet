@@ -1,10 +1,11 @@
 // Writes the short grammar.
 import unicode
 import ./describe { describe_example, describe_rule, describe_units }
+import ./doubt { listed }
 import ./grammar { Grammar }
 import ./outlook
 import ./rule { Number }
-import ./speech { Speech, listed }
+import ./speech { Speech }
 
 pub fn write_grammar(edit speech: Speech, language: Grammar) {
   if language.words.is_empty() { return speech.say("I have no words to write about yet.") }
@@ -27,7 +28,7 @@ pub fn write_grammar(edit speech: Speech, language: Grammar) {
     none => "\nI've found no flock too large to name."
   })
 
-  if outlook.first_clash(language, 1) is some(clash) { speech.complain(clash) }
+  if outlook.first_clash(language, 1) is some(clash) { speech.complain(language, clash) }
 }
 
 // A unit's word is one to build on, even if the rules could have done without it.
