@@ -64,6 +64,10 @@ pub spec fn spoken(language: Grammar, number: Number, levels: Int) -> [u8]? {
   wording.before.bytes + first + between.bytes + second + wording.after.bytes
 }
 
+pub spec fn is_called(language: Grammar, number: Number, name: Str) -> Bool {
+  spoken(language, number, max_levels) == name.bytes
+}
+
 // Returns what the number is called, or none if it can't be built.
 pub fn Grammar.name(self, number: Number, levels: Int = max_levels) -> Text? {
   // A taught word is always reproduced, and nothing is made up.

@@ -4,7 +4,7 @@
 // position the numbers whose names begin there.
 part proofs/reading
 
-import ./grammar { Grammar, Step, Word, max_levels, spoken }
+import ./grammar { Grammar, Step, Word, is_called, max_levels, spoken }
 import ./rule { Number, Parts }
 
 // Parts of the text can be read in too many ways to follow them all.
@@ -19,26 +19,34 @@ data Heard { number: Number, end: Size }
 
 type Chart = List<Set<Heard>>
 
+pub spec fn is_rising(numbers: [Number]) -> Bool {
+  every at in 1..numbers.size { numbers[at - 1] < numbers[at] }
+}
+
 // Returns every number that has this name, in order.
 pub fn readings(language: Grammar, text: Str) -> List<Number> {
   // No reading is missed, and none is made up.
   claim if succeeds {
-    every number: Number { result.has(number) == (language.name(number) == text) }
+    every number: Number { result.has(number) == is_called(language, number, text) }
   }
+
+  claim if succeeds { is_rising(result) }
 
   chart = chart_of(language, text.bytes)
   prove every number: Number {
-    if language.name(number) == text { chart[0].has(Heard { number, end: text.size }) }
+    if is_called(language, number, text) { chart[0].has(Heard { number, end: text.size }) }
   } by {
     prove is_named_at(language, text.bytes, 0, Heard { number, end: text.size }, max_levels)
   }
 
   numbers = chart[0].filter(heard => heard.end == text.size).keys().map(heard => heard.number)
   prove every number: Number {
-    if language.name(number) == text { numbers.has(number) }
+    if is_called(language, number, text) { numbers.has(number) }
   }
 
-  numbers.filter(number => language.name(number) == text).sorted()
+  var found = numbers.filter(number => language.name(number) == text).sorted()
+  found.dedup()  // There are no repeats, but this spares a proof of that.
+  found
 }
 
 // Returns every number whose name is somewhere in the text.

@@ -1,6 +1,6 @@
 // What the shepherd says in one turn. She gets every number's name through `Speech.name`, which
 // reads it back and adds a warning if it could be misheard.
-import ./doubt { Doubt, complaint, doubt_about }
+import ./doubt { Doubt, complaint, doubt_about, is_about, tells }
 import ./grammar { Grammar }
 import ./outlook { Clash }
 import ./rule { Number }
@@ -10,13 +10,21 @@ pub type Speech {
   warnings: Text = "",         // these wait for the end of the paragraph
   warned: Set<Doubt> = Set(),  // she doesn't repeat a warning in a turn
 }
+  // A doubt only counts as warned of once its warning is said, or is waiting to be.
+  claim every found in @warned { tells(@text.bytes, found) or tells(@warnings.bytes, found) }
+  claim every method { @warned.has_all(old @warned) }
 
-pub fn Speech.new() -> Speech { Speech {} }
+pub fn Speech.new() -> Speech {
+  claim result.text == "" and result.warnings == "" and result.warned.is_empty()
+
+  Speech {}
+}
 
 // Adds one line or several, and then the warnings about the names in them.
 pub fn Speech.say(edit self, paragraph: Str) {
   // No warning is dropped.
   claim @text.bytes == (old @text).bytes + paragraph.bytes + "\n".bytes + (old @warnings).bytes
+  claim @warnings == "" and @warned == old @warned
 
   @text.add("{paragraph}\n{@warnings}")
   @warnings.clear()
@@ -26,21 +34,24 @@ pub fn Speech.say(edit self, paragraph: Str) {
 pub fn Speech.name(edit self, language: Grammar, number: Number) -> Text? {
   claim result == language.name(number)
 
-  // If any other number has the same name, she warns of it, unless she already has in this turn.
+  // If any other number has the same name, she warns of it, and gives the numbers that have it.
   claim every other: Number {
     if result is some(name) and other != number and language.name(other) == name {
-      (old @warned).any(each => each.name == name) or @warnings.size > (old @warnings).size
+      any found in @warned { is_about(found, language, name) }
     }
   }
 
-  // A name only counts as warned of if it really was.
-  claim @warned == old @warned or @warnings.size > (old @warnings).size
+  // She adds nothing but a true warning about this name.
+  claim @text == old @text
+  claim @warnings == old @warnings
+    or result is some(name) and any found in @warned {
+      is_about(found, language, name)
+        and @warnings.bytes == (old @warnings).bytes + doubt.warning_line(found) + "\n".bytes
+    }
 
   name = try language.name(number)
-  if doubt_about(language, name) is some(found) and @warned.add(found) {
-    @warnings.add("{found.warning()}\n")
-  }
-
+  found = doubt_about(language, name) else return name
+  if @warned.add(found) { @warnings.add("{found.warning()}\n") }
   name
 }
 
@@ -51,10 +62,18 @@ pub fn Speech.quote(edit self, language: Grammar, number: Number) -> Text {
 
 // The complaint takes the place of a warning if just these two numbers have the name.
 pub fn Speech.complain(edit self, language: Grammar, clash: Clash) {
-  claim @warned == old @warned or @text.size > (old @text).size
+  claim any found in @warned { is_about(found, language, clash.name) }
 
   found = doubt_about(language, clash.name) else panic("two numbers have the name")
-  if not @warned.add(found) { return }
-  if found.numbers != [clash.first, clash.second] { @warnings.add("{found.warning()}\n") }
-  @say(complaint(clash.name, clash.first, clash.second))
+  if @warned.has(found) { return }
+
+  line = complaint(clash.name, clash.first, clash.second)
+  if found.numbers == [clash.first, clash.second] {
+    @say(line)
+    @warned.add(found)
+  } else {
+    @warnings.add("{found.warning()}\n")
+    @warned.add(found)
+    @say(line)
+  }
 }
