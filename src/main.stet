@@ -9,6 +9,15 @@ data Options {}
 Options is cli.Cli
 
 fn converse() {
+  // Each answer is printed whole, and nothing else is.
+  claim after Shepherd.hear returned answer { io.write_stdout(answer.bytes) called }
+  claim before io.write_stdout(printed) {
+    last Shepherd.hear returned answer and printed == answer.bytes
+      or last Shepherd.greet returned greeting and printed == greeting.bytes
+  }
+
+  claim never uses Stdout except [io.write_stdout]
+
   var keeper = Shepherd(), input = io.stdin()
   io.write_stdout(keeper.greet())
   while not keeper.has_left {

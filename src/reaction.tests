@@ -11,7 +11,7 @@ fn reaction_to(lessons: [(Number, Str)]) -> Text {
     react(edit speech, before, language, number)
   }
 
-  speech.text
+  speech.finish()
 }
 
 expect reaction_to([(6, "zo")]) == "A new word: 6 is “zo”.\n"

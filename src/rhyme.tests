@@ -4,7 +4,7 @@ fn recited(last: Int) -> Text {
   var language = Grammar {}, speech = Speech()
   for number in 1..=last { language.words[number] = yan_tan(number) }
   recite(edit speech, language)
-  speech.text
+  speech.finish()
 }
 
 expect beats("tethera") == 3 and beats("Fünf") == 1 and beats("二十") == 2

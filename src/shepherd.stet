@@ -29,19 +29,26 @@ data Change { number: Number, word: Word?, rules: List<Rule>, gate: Number }
 pub fn Shepherd.new() -> Shepherd { Shepherd {} }
 
 pub fn Shepherd.greet(self) -> Text {
+  claim Speech.new.calls.size == 1
+  claim last Speech.finish returned text and result == text
+
   var speech = Speech()
   speech.say("Evening! I've a flock to count, and I don't know a word of your language.")
   speech.say("Name the numbers as the sheep come through, and I'll try to catch on. (/help)")
   @ask(edit speech)
-  speech.text
+  speech.finish()
 }
 
 // Returns her answer to a line, which ends with her next question unless she has left.
 pub fn Shepherd.hear(edit self, line: [u8]) -> Text {
+  // A turn has just one Speech, and her answer is all of it, with every warning.
+  claim Speech.new.calls.size == 1
+  claim last Speech.finish returned text and result == text
+
   var speech = Speech()
   @obey(edit speech, command.parse(line)) catch mistake { speech.say(command.explain(mistake)) }
   if not @has_left { @ask(edit speech) }
-  speech.text
+  speech.finish()
 }
 
 fn Shepherd.obey(edit self, edit speech: Speech, order: Command) {

@@ -5,8 +5,9 @@ import ./grammar { Grammar }
 import ./outlook { Clash }
 import ./rule { Number }
 
-pub type Speech {
-  pub readonly text: Text = "",
+// It can't be copied, so a warning can't go to a copy that's never printed.
+pub unique type Speech {
+  text: Text = "",
   warnings: Text = "",         // these wait for the end of the paragraph
   warned: Set<Doubt> = Set(),  // she doesn't repeat a warning in a turn
 }
@@ -18,6 +19,14 @@ pub fn Speech.new() -> Speech {
   claim result.text == "" and result.warnings == "" and result.warned.is_empty()
 
   Speech {}
+}
+
+// Ends the turn. It's the only way to get at what she has said.
+pub fn Speech.finish(take self) -> Text {
+  claim every found in (old self).warned { tells(result.bytes, found) }
+  claim result.bytes == (old self).text.bytes + (old self).warnings.bytes
+
+  "{@text}{@warnings}"
 }
 
 // Adds one line or several, and then the warnings about the names in them.

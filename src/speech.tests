@@ -8,7 +8,7 @@ fn muddled() -> Grammar {
 fn spoken(numbers: [Number]) -> Text {
   var speech = Speech()
   for number in numbers { speech.say(speech.quote(muddled(), number)) }
-  speech.text
+  speech.finish()
 }
 
 test "a clear name gets no warning" { expect spoken([6]) == "“ka han”\n" }

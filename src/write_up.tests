@@ -6,7 +6,7 @@ import ./samples { fives }
 fn written(language: Grammar) -> Text {
   var speech = Speech()
   write_grammar(edit speech, language)
-  speech.text
+  speech.finish()
 }
 
 fn taught(lessons: [(Number, Str)]) -> Grammar {
