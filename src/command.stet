@@ -1,7 +1,7 @@
 // Makes sense of one line that the inventor typed.
 import unicode
-import ./grammar { Word }
-import ./rule { Number, clings, largest }
+import ./theory/grammar { Word }
+import ./theory/rule { Number, clings, largest }
 
 pub type Command =
   | agree         // an empty line

@@ -1,8 +1,8 @@
 // Puts rules into English.
-import ./doubt { listed }
-import ./grammar { Grammar }
-import ./rule { Number, Operation, Range, Role, Rule, largest }
-import ./speech { Speech }
+import ./theory/doubt { listed }
+import ./theory/grammar { Grammar }
+import ./theory/rule { Number, Operation, Range, Role, Rule, largest }
+import ./theory/speech { Speech }
 
 // As in: “[A] [B]” is A + B (A = 5, 10, 15, …; B = 1 to 4)
 pub fn describe_rule(edit speech: Speech, language: Grammar, used: Rule) -> Text {

@@ -1,4 +1,4 @@
-import ./samples { fives, one_short_of_five, products_of_five, sums_of_five }
+import ./theory/samples { fives, one_short_of_five, products_of_five, sums_of_five }
 
 fn described(used: Rule) -> Text {
   var speech = Speech()

@@ -1,6 +1,6 @@
 // Listens to one of her replies, picks out every name in it, and checks her warnings by counting.
 // It doesn't use her own reading of names.
-import ./grammar { Grammar }
+import ./theory/grammar { Grammar }
 
 // The flock sizes in a list such as "7, 10 or 1,200". In "or 2 other numbers", 2 isn't one.
 pub fn numbers_in(text: Str) -> List<Int> {

@@ -1,8 +1,8 @@
 // What she says on hearing a word: how it has changed her theory, or that it's an exception.
 import ./describe { describe_example, describe_rule, describe_units }
-import ./grammar { Grammar }
-import ./rule { Number, Rule }
-import ./speech { Speech }
+import ./theory/grammar { Grammar }
+import ./theory/rule { Number, Rule }
+import ./theory/speech { Speech }
 
 const cheers = ["Just as I thought", "I knew it", "Good", "That fits"]
 

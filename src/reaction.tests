@@ -1,5 +1,5 @@
-import ./learning
-import ./samples { fives }
+import ./theory/learning
+import ./theory/samples { fives }
 
 // What she says to the last of these lessons, which follow the words for 1 to 5.
 fn reaction_to(lessons: [(Number, Str)]) -> Text {

@@ -1,8 +1,8 @@
 // A counting rhyme. The numbers come in order, and she breaks them into couplets so that the lines
 // have a steady beat and, where the language allows it, rhyme.
 import unicode
-import ./grammar { Grammar }
-import ./speech { Speech }
+import ./theory/grammar { Grammar }
+import ./theory/speech { Speech }
 
 const shortest_count = 4
 const longest_count = 20  // a shepherd's score

@@ -1,4 +1,4 @@
-import ./languages { yan_tan }
+import ./theory/languages { yan_tan }
 
 fn recited(last: Int) -> Text {
   var language = Grammar {}, speech = Speech()

@@ -1,9 +1,9 @@
 // Whole games of generated moves, checked against a plain record of what was taught.
-import ./grammar { Grammar }
+import ./theory/grammar { Grammar }
 import ./listener { check_warnings, numbers_in }
-import ./outlook
+import ./theory/outlook
 import ./reader { read_grammar }
-import ./rule { largest }
+import ./theory/rule { largest }
 import ./shepherd { Shepherd }
 
 table Flock   | size: Int {

@@ -1,14 +1,14 @@
 // The conversation: she asks about one number at a time, and answers each line.
 import ./command { Command }
-import ./doubt { alternatives, tangled }
-import ./grammar { Grammar, Word }
-import ./learning
-import ./outlook { Clash }
+import ./theory/doubt { alternatives, tangled }
+import ./theory/grammar { Grammar, Word }
+import ./theory/learning
+import ./theory/outlook { Clash }
 import ./reaction
-import ./reading
+import ./theory/reading
 import ./rhyme
-import ./rule { Number, Rule }
-import ./speech { Speech }
+import ./theory/rule { Number, Rule }
+import ./theory/speech { Speech }
 import ./write_up
 
 // How many sheep she counts by herself when she's asked to.

@@ -1,11 +1,11 @@
 // Writes the short grammar.
 import unicode
 import ./describe { describe_example, describe_rule, describe_units }
-import ./doubt { listed }
-import ./grammar { Grammar }
-import ./outlook
-import ./rule { Number }
-import ./speech { Speech }
+import ./theory/doubt { listed }
+import ./theory/grammar { Grammar }
+import ./theory/outlook
+import ./theory/rule { Number }
+import ./theory/speech { Speech }
 
 pub fn write_grammar(edit speech: Speech, language: Grammar) {
   if language.words.is_empty() { return speech.say("I have no words to write about yet.") }

@@ -1,7 +1,7 @@
-import ./languages { english, french, german, japanese, latin, roman, yan_tan }
-import ./learning
+import ./theory/languages { english, french, german, japanese, latin, roman, yan_tan }
+import ./theory/learning
 import ./reader { read_grammar }
-import ./samples { fives }
+import ./theory/samples { fives }
 
 fn written(language: Grammar) -> Text {
   var speech = Speech()
