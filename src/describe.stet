@@ -32,7 +32,7 @@ pub fn describe_example(edit speech: Speech, language: Grammar, used: Rule) -> T
 }
 
 fn example_of(language: Grammar, used: Rule) -> Number? {
-  language.words.keys().sorted().first_where(number => {
+  language.taught().first_where(number => {
     language.step(number) is some(step)
       and language.rules[step.rule] == used
       and language.explains(number)

@@ -1,4 +1,4 @@
-import ./theory/samples { fives, one_short_of_five, products_of_five, sums_of_five }
+import ./theory/samples { fives, one_short_of_five, products_of_five, set_word, sums_of_five }
 
 fn described(used: Rule) -> Text {
   var speech = Speech()
@@ -15,7 +15,7 @@ expect describe_units(fives([sums_of_five(:big), one_short_of_five()])) == "five
 test "a rule's example is a word that was taught" {
   var speech = Speech(), language = fives([sums_of_five(:big)])
   expect describe_example(edit speech, language, sums_of_five(:big)) is none
-  language.words[6] = "odd"
-  language.words[8] = "han su"
+  set_word(edit language, 6, "odd")
+  set_word(edit language, 8, "han su")
   expect describe_example(edit speech, language, sums_of_five(:big)) == "“han su” is 5 + 3"
 }

@@ -1,6 +1,7 @@
 // Listens to one of her replies, picks out every name in it, and checks her warnings by counting.
 // It doesn't use her own reading of names.
 import ./theory/grammar { Grammar }
+import ./theory/samples { name_of }
 
 // The flock sizes in a list such as "7, 10 or 1,200". In "or 2 other numbers", 2 isn't one.
 pub fn numbers_in(text: Str) -> List<Int> {
@@ -44,14 +45,14 @@ fn names_in(line: Str) -> List<Text> {
 // and no warning is false. Returns how many shared names there were.
 pub fn check_warnings(text: Str, language: Grammar, counted: [Int]) -> Int {
   var owners = Map<Text, Set<Int>>()
-  for number in counted + language.words.keys().map(taught => Int(taught)) {
-    if language.name(number) is some(name) { owners.get_or_insert(name, Set()).add(number) }
+  for number in counted + language.taught().map(taught => Int(taught)) {
+    if name_of(language, number) is some(name) { owners.get_or_insert(name, Set()).add(number) }
   }
 
   warnings = admissions(text)
   for warning in warnings {
     expect warning.has_lost_count or Set.of(warning.numbers).size >= 2
-    for number in warning.numbers { expect language.name(number) == warning.name }
+    for number in warning.numbers { expect name_of(language, number) == warning.name }
   }
 
   var shared = Set<Text>()

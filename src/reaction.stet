@@ -9,9 +9,8 @@ const cheers = ["Just as I thought", "I knew it", "Good", "That fits"]
 // `number` has just been taught, which turned `before` into `after`.
 pub fn react(edit speech: Speech, before: Grammar, after: Grammar, number: Number) {
   fact = "{number.with_commas()} is {speech.quote(after, number)}"
-  guess = before.name(number)
-  if guess == after.name(number) {
-    opening = if before.words.has(number) {
+  if before.agrees_with(after, number) {
+    opening = if before.was_taught(number) {
       "Yes, I remember"
     } else {
       cheers[number % cheers.size]
@@ -20,13 +19,12 @@ pub fn react(edit speech: Speech, before: Grammar, after: Grammar, number: Numbe
     return speech.say("{opening}: {fact}.")
   }
 
-  regular = after.name_by_rule(number)
   speech.say(
     if after.explains(number) {
-      if guess is none { "Aha, {fact}!" } else { "Oh, {fact}! Let me think again." }
+      if before.can_name(number) { "Oh, {fact}! Let me think again." } else { "Aha, {fact}!" }
     } else if after.units().has(number) and not before.units().has(number) {
       "So {fact}. That sounds like a word to build on."
-    } else if regular is not none {
+    } else if after.overruled(number) is not none {
       "So {fact}, which isn't what my rules give. I'll note an exception."
     } else {
       "A new word: {fact}."

@@ -1,8 +1,9 @@
 import ./theory/languages { yan_tan }
+import ./theory/samples { set_word }
 
 fn recited(last: Int) -> Text {
-  var language = Grammar {}, speech = Speech()
-  for number in 1..=last { language.words[number] = yan_tan(number) }
+  var language = Grammar(), speech = Speech()
+  for number in 1..=last { set_word(edit language, number, yan_tan(number)) }
   recite(edit speech, language)
   speech.finish()
 }

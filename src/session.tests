@@ -5,6 +5,7 @@ import ./theory/outlook
 import ./reader { read_grammar }
 import ./theory/rule { largest }
 import ./shepherd { Shepherd }
+import ./theory/samples { name_of }
 
 table Flock   | size: Int {
   one         | 1
@@ -100,7 +101,7 @@ fn Game.new(opening: Opening) -> Game {
 // The numbers whose names the tests count through.
 const counted: List<Int> = List.filled_by(199, at => at + 1) + [1001, 1 << 62, largest]
 
-fn Game.name(self, number: Int) -> Text? { @keeper.language.name(number) }
+fn Game.name(self, number: Int) -> Text? { name_of(@keeper.language, number) }
 fn Game.names(self) -> List<Text?> { counted.map(number => @name(number)) }
 
 fn Game.coin(self, coinage: Coinage) -> Text {
@@ -121,7 +122,7 @@ fn Game.short_name(self, flock: Flock) -> Text {
 // owns up to each shared name that she prints.
 fn Game.type_line(edit self, line: Str) {
   @reply = @keeper.hear(line.bytes)
-  expect @keeper.language.words.size == @taught.size
+  expect @keeper.language.taught().size == @taught.size
   for number, word in @taught { expect @name(number) == word }
 
   question = question_in(@reply)
@@ -199,7 +200,7 @@ fn Game.press_enter(edit self) {
   promised = @promised()
   @teach("", question.number, offer)
   for number in counted {
-    expect (number, @name(number)) == (number, promised.name(number))
+    expect (number, @name(number)) == (number, name_of(promised, number))
   }
 }
 

@@ -1,13 +1,13 @@
 // The conversation: she asks about one number at a time, and answers each line.
 import ./command { Command }
 import ./theory/doubt { alternatives, tangled }
-import ./theory/grammar { Grammar, Word }
+import ./theory/grammar { Checkpoint, Grammar, Word }
 import ./theory/learning
 import ./theory/outlook { Clash }
 import ./reaction
 import ./theory/reading
 import ./rhyme
-import ./theory/rule { Number, Rule }
+import ./theory/rule { Number }
 import ./theory/speech { Speech }
 import ./write_up
 
@@ -15,7 +15,7 @@ import ./write_up
 const counted_ahead = 12
 
 pub type Shepherd {
-  pub readonly language: Grammar = Grammar {},
+  pub readonly language: Grammar = Grammar(),
   pub readonly has_left: Bool = false,
   gate: Number = 1,          // the next sheep, which has no taught name
   errand: Number? = none,    // a number that she was asked to say, and lacks a word for
@@ -24,7 +24,7 @@ pub type Shepherd {
 }
 
 // How things stood before a number was taught or forgotten.
-data Change { number: Number, word: Word?, rules: List<Rule>, gate: Number }
+data Change { language: Checkpoint, gate: Number }
 
 pub fn Shepherd.new() -> Shepherd { Shepherd {} }
 
@@ -134,11 +134,11 @@ fn Shepherd.take_in(edit self, edit speech: Speech, number: Number, take revised
   before = replace(edit @language, revised)
   @gate = @untaught_from(@gate)
   reaction.react(edit speech, before, @language, number)
-  if before.name(number) != @language.name(number) { @look_ahead(edit speech) }
+  if not before.agrees_with(@language, number) { @look_ahead(edit speech) }
 }
 
 fn Shepherd.forget(edit self, edit speech: Speech, number: Number) {
-  if not @language.words.has(number) {
+  if not @language.was_taught(number) {
     return speech.say("You haven't taught me {number.with_commas()}.")
   }
 
@@ -152,21 +152,15 @@ fn Shepherd.forget(edit self, edit speech: Speech, number: Number) {
 }
 
 fn Shepherd.remember(edit self, number: Number) {
-  word = @language.words.get(number)
-  @history.push(Change { number, word, rules: @language.rules, gate: @gate })
+  @history.push(Change { language: @language.checkpoint(number), gate: @gate })
 }
 
 fn Shepherd.undo(edit self, edit speech: Speech) {
   change = @history.pop() else return speech.say("There's nothing to undo.")
   before = @language
-  match change.word {
-    some(word) => @language.words[change.number] = word
-    none => _ = @language.words.swap_remove(change.number)
-  }
-
-  @language.rules = change.rules
+  @language.restore(change.language)
   @gate = change.gate
-  speech.say("Very well, {change.number.with_commas()} is as it was.")
+  speech.say("Very well, {change.language.number.with_commas()} is as it was.")
   reaction.report_revision(edit speech, before, @language)
   @look_ahead(edit speech)
 }
@@ -209,7 +203,7 @@ fn Shepherd.count_ahead(self, edit speech: Speech) {
 }
 
 fn Shepherd.leave(edit self, edit speech: Speech) {
-  if not @language.words.is_empty() {
+  if not @language.is_blank() {
     speech.say("That's the last of them. Here's what I've learned.\n")
     write_up.write_grammar(edit speech, @language)
     speech.say("")
@@ -223,7 +217,7 @@ fn Shepherd.leave(edit self, edit speech: Speech) {
 // After the largest number, the count starts again.
 fn Shepherd.untaught_from(self, first: Number) -> Number {
   var number = first
-  while @language.words.has(number) {
+  while @language.was_taught(number) {
     number = if number == rule.largest { 1 } else { number + 1 }
   }
 

@@ -8,7 +8,7 @@ import ./theory/rule { Number }
 import ./theory/speech { Speech }
 
 pub fn write_grammar(edit speech: Speech, language: Grammar) {
-  if language.words.is_empty() { return speech.say("I have no words to write about yet.") }
+  if language.is_blank() { return speech.say("I have no words to write about yet.") }
 
   speech.say("A SHORT GRAMMAR")
   speech.say(match describe_units(language) {
@@ -33,7 +33,7 @@ pub fn write_grammar(edit speech: Speech, language: Grammar) {
 
 // A unit's word is one to build on, even if the rules could have done without it.
 fn is_exception(language: Grammar, number: Number) -> Bool {
-  language.name_by_rule(number) is not none and not language.units().has(number)
+  language.overruled(number) is not none and not language.units().has(number)
 }
 
 fn write_words(edit speech: Speech, language: Grammar, heading: Str, numbers: [Number]) {
@@ -43,7 +43,7 @@ fn write_words(edit speech: Speech, language: Grammar, heading: Str, numbers: [N
   for number in numbers {
     name = speech.name(language, number) else panic("a taught number has a name")
     var row: List<Text> = ["  {number.with_commas()}", name]
-    if is_exception(language, number) and language.name_by_rule(number) is some(regular) {
+    if is_exception(language, number) and language.overruled(number) is some(regular) {
       row.push("(not “{regular}”)")
     }
 

@@ -1,7 +1,7 @@
 import ./theory/languages { english, french, german, japanese, latin, roman, yan_tan }
 import ./theory/learning
 import ./reader { read_grammar }
-import ./theory/samples { fives }
+import ./theory/samples { fives, name_of }
 
 fn written(language: Grammar) -> Text {
   var speech = Speech()
@@ -15,7 +15,7 @@ fn taught(lessons: [(Number, Str)]) -> Grammar {
   language
 }
 
-expect written(Grammar {}) == "I have no words to write about yet.\n"
+expect written(Grammar()) == "I have no words to write about yet.\n"
 
 test "the grammar has words, rules, exceptions and the next gap" {
   expect written(taught([(6, "han ka"), (9, "zo"), (10, "mi han")])) == """
@@ -52,28 +52,28 @@ test "it says when nothing is out of reach, and where names clash" {
 // A reader of the printed grammar names the numbers as she does, and is stuck where she is.
 fn check_printed(language: Grammar, last: Int) {
   stranger = read_grammar(written(language))
-  for number, word in language.words { expect stranger.name(number) == word }
+  for number in language.taught() { expect stranger.name(number) == name_of(language, number) }
   for number in 1..=last {
-    expect (number, stranger.name(number)) == (number, language.name(number))
+    expect (number, stranger.name(number)) == (number, name_of(language, number))
   }
 
-  expect stranger.name(rule.largest) == language.name(rule.largest)
+  expect stranger.name(rule.largest) == name_of(language, rule.largest)
 }
 
 test "the grammar says when a rule gives way to a larger unit" {
-  var language = Grammar {}
+  var language = Grammar()
   words = ["wan", "tu", "tu wan", "tu tu", "luka", "luka wan", "luka tu", "luka tu wan"]
   for at, word in words { learning.teach(edit language, at + 1, word) }
   learning.teach(edit language, 29, "mute luka tu tu")
 
-  expect language.name(25) is none
+  expect name_of(language, 25) is none
   check_printed(language, 200)
   expect written(language)
     .contains("  1. “[A] wan” is A + 1 (A = 2, 4, 6, …)\n     It never makes a multiple of 5.\n")
 }
 
 fn check_counting(last: Int, name: fn(Int) -> Text) {
-  var language = Grammar {}
+  var language = Grammar()
   for number in 1..=last { learning.teach(edit language, number, name(number)) }
   check_printed(language, 10 * last)
 }
@@ -112,7 +112,7 @@ fn Lesson.pair(self, language: Grammar) -> (Int, Text) {
     :sum(a, joint, b) => (a + b, joined(language, a, joint, b))
     :product(a, joint, b) => (a * b, joined(language, a, joint, b))
     :shortfall(a, joint, b) => (max((a - b).abs(), 1), "un{joined(language, a, joint, b)}")
-    :suffixed(a, b) => (a + b, "{language.name(b) else root_word(b)}teen")
+    :suffixed(a, b) => (a + b, "{name_of(language, b) else root_word(b)}teen")
   }
 }
 
@@ -121,7 +121,7 @@ fn root_word(n: Small) -> Text {
 }
 
 fn joined(language: Grammar, a: Small, joint: Joint, b: Small) -> Text {
-  (language.name(a) else root_word(a)) + joint.text + (language.name(b) else root_word(b))
+  (name_of(language, a) else root_word(a)) + joint.text + (name_of(language, b) else root_word(b))
 }
 
 test "any language can be spoken from its printed grammar" (lessons: Lessons) {

@@ -1,4 +1,7 @@
 // A counting system: the words that were taught, and the rules that build the other numbers.
+//
+// The text of a name is `internal`. Code outside this folder can only get it from a Speech, which
+// reads it back, so add no `pub` function or field here that gives one out.
 import ./rule { Number, Parts, Rule }
 
 // Rules can send her round in a circle, as in "9 is 10 − 1" with "10 is 9 + 1", so she gives up at
@@ -8,7 +11,9 @@ pub const max_levels = 200
 pub type Word = Text where it.size > 0
 
 // The first rule that covers a number is the one that builds it.
-pub data Grammar { words: Map<Number, Word> = Map(), rules: List<Rule> = [] }
+pub type Grammar { internal words: Map<Number, Word> = Map(), pub rules: List<Rule> = [] }
+
+pub fn Grammar.new() -> Grammar { Grammar {} }
 
 // How a number is built: the rule's position in the grammar, and the parts.
 pub data Step { rule: Size, parts: Parts }
@@ -69,7 +74,7 @@ pub spec fn is_called(language: Grammar, number: Number, name: Str) -> Bool {
 }
 
 // Returns what the number is called, or none if it can't be built.
-pub fn Grammar.name(self, number: Number, levels: Int = max_levels) -> Text? {
+internal fn Grammar.name(self, number: Number, levels: Int = max_levels) -> Text? {
   // A taught word is always reproduced, and nothing is made up.
   claim if @words.get(number) is some(word) { result == word }
   claim if result is some(name) {
@@ -83,7 +88,7 @@ pub fn Grammar.name(self, number: Number, levels: Int = max_levels) -> Text? {
 }
 
 // Returns what the number would be called if it had no word of its own.
-pub fn Grammar.name_by_rule(self, number: Number, levels: Int = max_levels) -> Text? {
+internal fn Grammar.name_by_rule(self, number: Number, levels: Int = max_levels) -> Text? {
   claim if not @words.has(number) {
     if result is some(name) {
       spoken(self, number, levels) == name.bytes
@@ -100,6 +105,28 @@ pub fn Grammar.name_by_rule(self, number: Number, levels: Int = max_levels) -> T
   wording.fill(first, try @name(step.parts.get(wording.first.other()), levels - 1))
 }
 
+pub fn Grammar.is_blank(self) -> Bool { @words.is_empty() }
+pub fn Grammar.was_taught(self, number: Number) -> Bool { @words.has(number) }
+pub fn Grammar.can_name(self, number: Number) -> Bool { @name(number) is not none }
+
+// The numbers that were taught, in order.
+pub fn Grammar.taught(self) -> List<Number> { @words.keys().sorted() }
+
+// Whether both give the number the same name, or neither has one for it.
+pub fn Grammar.agrees_with(self, other: Grammar, number: Number) -> Bool {
+  @name(number) == other.name(number)
+}
+
+// Returns what the rules would call a taught number, if its word overrules that.
+pub fn Grammar.overruled(self, number: Number) -> Text? {
+  // This is never the number's name, so it needn't be read back.
+  claim result is none or result != @name(number)
+
+  word = try @words.get(number)
+  regular = try @name_by_rule(number)
+  if regular == word { none } else { regular }
+}
+
 // Whether the number was taught, and the rules would have come up with the same name.
 pub fn Grammar.explains(self, number: Number) -> Bool {
   word = @words.get(number) else return false
@@ -113,3 +140,19 @@ pub fn Grammar.unexplained(self) -> List<Number> {
 
 // The numbers that she counts by, in order.
 pub fn Grammar.units(self) -> List<Number> { Set.of(@rules.map(each => each.unit)).keys().sorted() }
+
+// All that a lesson about one number can change.
+pub type Checkpoint { pub readonly number: Number, word: Word?, rules: List<Rule> }
+
+pub fn Grammar.checkpoint(self, number: Number) -> Checkpoint {
+  Checkpoint { number, word: @words.get(number), rules: @rules }
+}
+
+pub fn Grammar.restore(edit self, saved: Checkpoint) {
+  match saved.word {
+    some(word) => @words[saved.number] = word
+    none => _ = @words.swap_remove(saved.number)
+  }
+
+  @rules = saved.rules
+}

@@ -6,7 +6,7 @@ import ./rule { Number, Range, Rule, largest }
 const horizon = 1000
 
 // Two numbers that have the same name.
-pub data Clash { name: Text, first: Number, second: Number }
+pub type Clash { internal name: Text, internal first: Number, internal second: Number }
 
 // Returns the number whose word she should ask for in order to say this one, or none if she can
 // say it already.

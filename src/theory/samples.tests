@@ -39,3 +39,10 @@ pub fn fives(rules: [Rule]) -> Grammar {
   for each in rules { language.add_rule(each) }
   language
 }
+
+// These let the tests outside this folder get at names, which the program there can't.
+pub fn name_of(language: Grammar, number: rule.Number) -> Text? { language.name(number) }
+
+pub fn set_word(edit language: Grammar, number: rule.Number, word: grammar.Word) {
+  language.words[number] = word
+}
