@@ -1,6 +1,6 @@
 // What's wrong with a name that doesn't read back as one number, and how she words it.
 import ./grammar { Grammar, is_called }
-import ./reading { is_rising }
+import ./reading { has_shared_name, is_rising }
 import ./rule { Number }
 
 // `numbers` are all those that have the name, in order, or none if she lost count of its readings.
@@ -10,7 +10,7 @@ pub data Doubt { name: Text, numbers: List<Number>? }
 pub spec fn is_about(found: Doubt, language: Grammar, name: Str) -> Bool {
   if found.name != name { return false }
 
-  numbers = found.numbers else return true
+  numbers = found.numbers else return has_shared_name(language, name.bytes)
   numbers.size >= 2
     and is_rising(numbers)
     and every number: Number { numbers.has(number) == is_called(language, number, name) }

@@ -2,7 +2,7 @@
 //
 // This is a chart parser. It works from the end of the text to its start, and notes at each
 // position the numbers whose names begin there.
-part proofs/reading
+part proofs/reading, proofs/tangles
 
 import ./grammar { Grammar, Step, Word, is_called, max_levels, spoken }
 import ./rule { Number, Parts }
@@ -23,6 +23,26 @@ pub spec fn is_rising(numbers: [Number]) -> Bool {
   every at in 1..numbers.size { numbers[at - 1] < numbers[at] }
 }
 
+spec data Depth { levels: Int }
+
+// Some stretch of the text is the name of two numbers, however many levels they're built in.
+pub spec fn has_shared_name(language: Grammar, text: [u8]) -> Bool {
+  opaque
+
+  any a: Number {
+    any b: Number {
+      any depth: Depth { is_shared_within(language, text, a, b, depth.levels) }
+    }
+  }
+}
+
+spec fn is_shared_within(language: Grammar, text: [u8], a: Number, b: Number, levels: Int) -> Bool {
+  a != b
+    and spoken(language, a, levels) is some(name)
+    and spoken(language, b, levels) == name
+    and text.contains(name)
+}
+
 // Returns every number that has this name, in order.
 pub fn readings(language: Grammar, text: Str) -> List<Number> {
   // No reading is missed, and none is made up.
@@ -31,6 +51,9 @@ pub fn readings(language: Grammar, text: Str) -> List<Number> {
   }
 
   claim if succeeds { is_rising(result) }
+
+  // She never gives up on a name whose every part is clear.
+  claim if fails { has_shared_name(language, text.bytes) }
 
   chart = chart_of(language, text.bytes)
   prove every number: Number {
@@ -59,11 +82,14 @@ fn chart_of(language: Grammar, text: [u8]) -> Chart {
     result.size == text.size + 1 and is_complete(language, text, 0, result[0])
   }
 
+  claim if fails { has_shared_name(language, text) }
+
   words = language.words.filter((_, word) => text.contains(word))
   var chart = List.filled(text.size + 1, Set<Heard>())
   for start in reverse 0..text.size {
     // Each position is finished before any earlier one relies on it.
     invariant every later in start..=text.size { is_complete(language, text, later, chart[later]) }
+    invariant is_sound_chart(language, text, chart)
 
     chart[start] = heard_from(language, words, text, chart, start)
   }
@@ -88,7 +114,11 @@ fn heard_from(
     is_complete(language, text, later, chart[later])
   }
 
+  proved require every number, word in words { language.words.get(number) == word }
+  proved require is_sound_chart(language, text, chart)
   claim if succeeds { is_complete(language, text, start, result) }
+  claim if succeeds { is_sound(language, text, start, result) }
+  claim if fails { has_shared_name(language, text) }
 
   var found = Set<Heard>()
   for number, word in words {
@@ -100,22 +130,29 @@ fn heard_from(
       }
     }
 
-    if skip(text, start, word) is some(end) { found.add(Heard { number, end }) }
+    invariant is_sound(language, text, start, found)
+
+    if skip(text, start, word) is some(end) {
+      proof word_is_true(language, text, start, Heard { number, end })
+      found.add(Heard { number, end })
+    }
   }
 
   for at, each in language.rules {
     invariant every i in 0..at { has_prefixed(language, i, text, chart, start, found) }
+    invariant is_sound(language, text, start, found)
+    invariant has_words(language, text, start, found)
 
     if skip(text, start, each.wording.before) is some(inner) and inner > start {
       spec earlier = found
       firsts = chart[inner]
       for first in firsts {
-        invariant found.has_all(earlier)
+        invariant found.has_all(earlier) and is_sound(language, text, start, found)
         invariant every seen in firsts {
           if not _rest.has(seen) { is_finished(language, at, text, chart, seen, found) }
         }
 
-        finish(language, at, text, chart, first, edit found)
+        finish(language, at, text, chart, proof_only(start), first, edit found)
       }
     }
   }
@@ -131,18 +168,30 @@ fn heard_from(
       }
     }
 
-    if found.size > text.size + max_extra_readings { fail Tangled {} }
+    invariant is_sound(language, text, start, found)
+    invariant has_words(language, text, start, found)
+    invariant every i in 0..language.rules.size {
+      has_prefixed(language, i, text, chart, start, found)
+    }
+
+    if found.size > text.size + max_extra_readings {
+      proof crowd_is_a_tangle(language, text, start, found)
+      fail Tangled {}
+    }
+
     first = found.key_at(done)
     spec earlier = found
     for at, each in language.rules {
-      invariant is_extension(earlier, found)
+      invariant is_extension(earlier, found) and is_sound(language, text, start, found)
       invariant every i in 0..at {
         if language.rules[i].wording.before.is_empty() {
           is_finished(language, i, text, chart, first, found)
         }
       }
 
-      if each.wording.before.is_empty() { finish(language, at, text, chart, first, edit found) }
+      if each.wording.before.is_empty() {
+        finish(language, at, text, chart, proof_only(start), first, edit found)
+      }
     }
 
     done += 1
@@ -165,9 +214,13 @@ fn finish(
   at: Size,
   text: [u8],
   chart: Chart,
+  start: ProofOnly<Size>,
   first: Heard,
   edit found: Set<Heard>,
 ) {
+  proved require is_opened(language, at, text, start, first)
+  proved require is_sound_chart(language, text, chart) and is_sound(language, text, start, found)
+  claim is_sound(language, text, start, found)
   claim is_extension(old found, found)
   claim is_finished(language, at, text, chart, first, found)
 
@@ -177,7 +230,9 @@ fn finish(
 
   between = used.wording.between else {
     parts = Parts.of(role, first.number, used.range(role.other()).low)
-    if built(language, at, parts, text, first.end) is some(heard) { found.add(heard) }
+    heard = built(language, at, parts, text, first.end) else return
+    proof one_part_is_true(language, at, parts, text, start, first, heard)
+    found.add(heard)
     return
   }
 
@@ -190,8 +245,12 @@ fn finish(
       }
     }
 
+    invariant is_sound(language, text, start, found)
+
     parts = Parts.of(role, first.number, second.number)
-    if built(language, at, parts, text, second.end) is some(heard) { found.add(heard) }
+    heard = built(language, at, parts, text, second.end) else continue
+    proof two_parts_are_true(language, at, text, start, first, second, heard)
+    found.add(heard)
   }
 }
 
@@ -201,6 +260,8 @@ fn built(language: Grammar, at: Size, parts: Parts, text: [u8], position: Size) 
   claim every heard: Heard {
     if is_built(language, at, parts, text, position, heard) { result == heard }
   }
+
+  claim if result is some(heard) { is_built(language, at, parts, text, position, heard) }
 
   used = language.rules[at]
   end = try skip(text, position, used.wording.after)

@@ -1,7 +1,7 @@
 // What the shepherd says in one turn. She gets every number's name through `Speech.name`, which
 // reads it back and adds a warning if it could be misheard.
 import ./doubt { Doubt, complaint, doubt_about, is_about, tells }
-import ./grammar { Grammar }
+import ./grammar { Grammar, is_called }
 import ./outlook { Clash }
 import ./rule { Number }
 
@@ -45,7 +45,7 @@ pub fn Speech.name(edit self, language: Grammar, number: Number) -> Text? {
 
   // If any other number has the same name, she warns of it, and gives the numbers that have it.
   claim every other: Number {
-    if result is some(name) and other != number and language.name(other) == name {
+    if result is some(name) and other != number and is_called(language, other, name) {
       any found in @warned { is_about(found, language, name) }
     }
   }
