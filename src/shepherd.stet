@@ -1,7 +1,7 @@
 // The conversation: she asks about one number at a time, and answers each line.
 import ./command { Command }
 import ./theory/doubt { alternatives, tangled }
-import ./theory/grammar { Checkpoint, Grammar, Word }
+import ./theory/grammar { Checkpoint, Grammar, Word, is_same, keeps_others, leads_back, lesson }
 import ./theory/learning
 import ./theory/outlook { Clash }
 import ./reaction
@@ -25,6 +25,31 @@ pub type Shepherd {
 
 // How things stood before a number was taught or forgotten.
 data Change { language: Checkpoint, gate: Number }
+
+spec fn is_taught(before: Grammar, after: Grammar, number: Number, word: Word) -> Bool {
+  lesson(after, number) == word and keeps_others(before, after, number)
+}
+
+spec fn is_untouched(before: Shepherd, after: Shepherd) -> Bool {
+  identical(after.language, before.language) and identical(after.history, before.history)
+}
+
+// The history has one more change, which leads back to how things stood.
+spec fn is_recorded(before: Shepherd, after: Shepherd) -> Bool {
+  after.history.last() is some(change)
+    and identical(after.history[..after.history.size - 1], before.history[..])
+    and leads_back(change.language, after.language, before.language)
+    and change.gate == before.gate
+}
+
+spec fn is_undone(before: Shepherd, after: Shepherd) -> Bool {
+  change = before.history.last() else return is_untouched(before, after)
+  identical(after.history[..], before.history[..before.history.size - 1])
+    and after.gate == change.gate
+    and every earlier: Grammar {
+      if leads_back(change.language, before.language, earlier) { is_same(after.language, earlier) }
+    }
+}
 
 pub fn Shepherd.new() -> Shepherd { Shepherd {} }
 
@@ -52,6 +77,32 @@ pub fn Shepherd.hear(edit self, line: [u8]) -> Text {
 }
 
 fn Shepherd.obey(edit self, edit speech: Speech, order: Command) {
+  // A lesson is taken in, and /forget takes just that one away.
+  claim if order is :teach(number, word) { is_taught(old @language, @language, number, word) }
+  claim if order is :answer(word) {
+    is_taught(old @language, @language, (old self).subject(), word)
+  }
+
+  claim if order is :agree { keeps_others(old @language, @language, (old self).subject()) }
+  claim if order is :forget(number) {
+    lesson(@language, number) is none and keeps_others(old @language, @language, number)
+  }
+
+  // Nothing else changes her language.
+  claim if order is not :agree | :answer(_) | :teach(_, _) | :forget(_) | :undo {
+    is_untouched(old self, self)
+  }
+
+  // Every change can be taken back, and /undo takes back the last.
+  claim if order is :undo {
+    is_undone(old self, self)
+  } else {
+    is_untouched(old self, self) or is_recorded(old self, self)
+  }
+
+  // Only /quit ends the game.
+  claim @has_left == (old @has_left or order is :quit)
+
   if order is not :agree | :answer(_) | :teach(_, _) | :help { @errand = none }
 
   match order {

@@ -141,14 +141,56 @@ pub fn Grammar.unexplained(self) -> List<Number> {
 // The numbers that she counts by, in order.
 pub fn Grammar.units(self) -> List<Number> { Set.of(@rules.map(each => each.unit)).keys().sorted() }
 
+// The word that was taught for the number.
+pub spec fn lesson(language: Grammar, number: Number) -> Word? { language.words.get(number) }
+
+// No taught word differs, except perhaps that of this number.
+pub spec fn keeps_others(before: Grammar, after: Grammar, number: Number) -> Bool {
+  every other: Number {
+    if other != number { lesson(after, other) == lesson(before, other) }
+  }
+}
+
+// They have the same words and rules, though maybe not in the same order of words.
+pub spec fn is_same(a: Grammar, b: Grammar) -> Bool {
+  identical(a.rules, b.rules) and every number: Number { lesson(a, number) == lesson(b, number) }
+}
+
+// Her guesses depend on nothing else, so restoring the words and the rules restores them too.
+pub proof fn guesses_agree(a: Grammar, b: Grammar, number: Number, levels: Int) {
+  require is_same(a, b)
+  decreases max(levels, 0)
+  claim spoken(a, number, levels) == spoken(b, number, levels)
+
+  prove lesson(a, number) == lesson(b, number)
+  prove a.step(number) == b.step(number)
+
+  if levels <= 0 { return }
+  step = a.step(number) else return
+  wording = a.rules[step.rule].wording
+  guesses_agree(a, b, step.parts.get(wording.first), levels - 1)
+  guesses_agree(a, b, step.parts.get(wording.first.other()), levels - 1)
+}
+
 // All that a lesson about one number can change.
 pub type Checkpoint { pub readonly number: Number, word: Word?, rules: List<Rule> }
+
+// The checkpoint has all that `earlier` had and `now` doesn't.
+pub spec fn leads_back(saved: Checkpoint, now: Grammar, earlier: Grammar) -> Bool {
+  saved.word == lesson(earlier, saved.number)
+    and identical(saved.rules, earlier.rules)
+    and keeps_others(earlier, now, saved.number)
+}
 
 pub fn Grammar.checkpoint(self, number: Number) -> Checkpoint {
   Checkpoint { number, word: @words.get(number), rules: @rules }
 }
 
 pub fn Grammar.restore(edit self, saved: Checkpoint) {
+  claim every earlier: Grammar {
+    if leads_back(saved, old self, earlier) { is_same(self, earlier) }
+  }
+
   match saved.word {
     some(word) => @words[saved.number] = word
     none => _ = @words.swap_remove(saved.number)

@@ -1,6 +1,6 @@
 // Chooses the rules that explain the most words.
 import ./clues { Proposal }
-import ./grammar { Grammar, Word }
+import ./grammar { Grammar, Word, keeps_others, lesson }
 import ./hunches
 import ./outlook
 import ./rule { Number, Rule }
@@ -21,6 +21,14 @@ pub fn teach(edit language: Grammar, number: Number, word: Word) {
 // Returns the language once her guess for the number is accepted, or else her offer to pile up
 // words. She keeps the theory that made it. Returns none if she has neither.
 pub fn accepted(language: Grammar, number: Number) -> Grammar? {
+  claim if result is some(revised) {
+    revised.words.has(number) and keeps_others(language, revised, number)
+  }
+
+  claim if language.name(number) is some(guess) {
+    result is some(revised) and lesson(revised, number) == guess and revised.rules == language.rules
+  }
+
   var theory = if language.name(number) is none {
     try outlook.piled_up(language, number)
   } else {
@@ -32,6 +40,8 @@ pub fn accepted(language: Grammar, number: Number) -> Grammar? {
 }
 
 pub fn forget(edit language: Grammar, number: Number) {
+  claim lesson(language, number) is none and keeps_others(old language, language, number)
+
   _ = language.words.swap_remove(number)
   language.rules = rules_for(language.words)
 }
