@@ -26,6 +26,13 @@ pub fn Grammar.add_rule(edit self, take rule: Rule) {
   )
 }
 
+// The rule at `at` is a sum or a shortfall, and an earlier rule multiplies a factor of the number.
+spec fn is_barred(language: Grammar, at: Int, number: Number) -> Bool {
+  language.rules[at].operation is :plus | :minus and any i in 0..at {
+    language.rules[i].operation is :times and number % language.rules[i].unit == 0
+  }
+}
+
 // Returns how the rules would build the number, whether or not it has a word of its own.
 pub fn Grammar.step(self, number: Number) -> Step? {
   claim never panics
@@ -33,9 +40,26 @@ pub fn Grammar.step(self, number: Number) -> Step? {
     step.rule < @rules.size and @rules[step.rule].split(number) == step.parts
   }
 
+  // She uses the first rule that fits, and is stuck only if none does.
+  claim every at in 0..@rules.size {
+    if @rules[at].split(number) is not none and not is_barred(self, at, number) {
+      result is some(step) and step.rule <= at
+    }
+  }
+
+  claim if result is some(step) { not is_barred(self, step.rule, number) }
+
   // To someone who counts by dozens, 144 is a round number, and never 140 + 4.
   var is_round = false
   for at, rule in @rules {
+    invariant is_round == any i in 0..at {
+      @rules[i].operation is :times and number % @rules[i].unit == 0
+    }
+
+    invariant every i in 0..at {
+      @rules[i].split(number) is none or is_barred(self, i, number)
+    }
+
     is_ruled_out = is_round and rule.operation is :plus | :minus
     if not is_ruled_out and rule.split(number) is some(parts) { return Step { rule: at, parts } }
     if number % rule.unit == 0 and rule.operation is :times { is_round = true }
@@ -47,11 +71,36 @@ pub fn Grammar.step(self, number: Number) -> Step? {
 // The units whose multiples `step` keeps from the rule at `at`, in order. It leaves out a multiple
 // of the rule's own unit, which a sum or a shortfall couldn't make anyway.
 pub fn Grammar.round_units(self, at: Size) -> List<Number> {
+  claim every number: Number {
+    if @rules[at].split(number) is not none {
+      is_barred(self, at, number) == result.any(unit => number % unit == 0)
+    }
+  }
+
   used = @rules[at]
   if used.operation is not :plus | :minus { return [] }
 
   products = @rules[..at].filter(each => each.operation is :times and each.unit % used.unit != 0)
-  Set.of(products.map(each => each.unit)).keys().sorted()
+  units = Set.of(products.map(each => each.unit)).keys().sorted()
+  prove every number: Number {
+    every i in 0..at {
+      if used.split(number) is not none
+          and @rules[i].operation is :times
+          and number % @rules[i].unit == 0 {
+        units.has(@rules[i].unit)
+      }
+    }
+  } by {
+    prove number % used.unit != 0
+    factor_divides(used.unit, @rules[i].unit, number)
+    prove products.has(@rules[i])
+  }
+
+  units
+}
+
+proof fn factor_divides(factor: Number, unit: Number, number: Number) {
+  claim if number % unit == 0 and unit % factor == 0 { number % factor == 0 }
 }
 
 // What it means for a number to have a name: it was taught, or a rule words the names of its parts.

@@ -53,9 +53,21 @@ pub fn Operation.join(self, parts: Parts) -> Number? {
   }
 }
 
+// What it means for the operation to build the number from these parts and this unit.
+pub spec fn builds(operation: Operation, unit: Number, parts: Parts, number: Int) -> Bool {
+  Parts { big, small } = parts
+  match operation {
+    :times => big == unit and small * big == number
+    :again => big % unit == 0 and small == unit and big + small == number
+    :minus => big % unit == 0 and small < unit and big - small == number
+    :plus => big % unit == 0 and small < unit and big + small == number
+  }
+}
+
 // Returns none if the number can't be built this way from this unit.
 pub fn Operation.split(self, number: Number, unit: Number) -> Parts? {
   claim if result is some(parts) { @join(parts) == number }
+  claim every parts: Parts { (result == parts) == builds(self, unit, parts, number) }
 
   rest = number % unit
   (big, small) = match self {
@@ -107,6 +119,13 @@ pub fn Rule.split(self, number: Number) -> Parts? {
   claim never panics
   claim if result is some(parts) {
     @operation.join(parts) == number and @bigs.has(parts.big) and @smalls.has(parts.small)
+  }
+
+  claim every parts: Parts {
+    (result == parts)
+      == (builds(@operation, @unit, parts, number)
+        and @bigs.low <= parts.big <= @bigs.high
+        and @smalls.low <= parts.small <= @smalls.high)
   }
 
   parts = try @operation.split(number, @unit)
