@@ -1,5 +1,5 @@
 // What she can see coming: the words that she'll need, and the names that will clash.
-import ./grammar { Grammar, max_levels }
+import ./grammar { Grammar, is_called, max_levels }
 import ./rule { Number, Range, Rule, largest }
 
 // How many numbers she counts through when she looks ahead.
@@ -72,12 +72,23 @@ pub fn first_gap(language: Grammar) -> Number? {
 
 // Returns the first clash among the small numbers, the taught ones and those from `next` on.
 pub fn first_clash(language: Grammar, next: Number) -> Clash? {
+  // She never complains of a clash that isn't there.
+  claim if result is some(clash) {
+    clash.first < clash.second
+      and is_called(language, clash.first, clash.name)
+      and is_called(language, clash.second, clash.name)
+  }
+
   var numbers = count_from(1) + count_from(next) + language.words.keys()
   numbers.sort()
   numbers.dedup()
 
   var owners = Map<Text, Number>()
-  for number in numbers {
+  for at, number in numbers {
+    invariant every name, owner in owners {
+      numbers[..at].has(owner) and is_called(language, owner, name)
+    }
+
     name = language.name(number) else continue
     if owners.get(name) is some(first) { return Clash { name, first, second: number } }
     owners[name] = number
