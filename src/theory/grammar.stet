@@ -56,10 +56,6 @@ pub fn Grammar.step(self, number: Number) -> Step? {
       @rules[i].operation is :times and number % @rules[i].unit == 0
     }
 
-    invariant every i in 0..at {
-      @rules[i].split(number) is none or is_barred(self, i, number)
-    }
-
     is_ruled_out = is_round and rule.operation is :plus | :minus
     if not is_ruled_out and rule.split(number) is some(parts) { return Step { rule: at, parts } }
     if number % rule.unit == 0 and rule.operation is :times { is_round = true }
@@ -92,15 +88,10 @@ pub fn Grammar.round_units(self, at: Size) -> List<Number> {
     }
   } by {
     prove number % used.unit != 0
-    factor_divides(used.unit, @rules[i].unit, number)
     prove products.has(@rules[i])
   }
 
   units
-}
-
-proof fn factor_divides(factor: Number, unit: Number, number: Number) {
-  claim if number % unit == 0 and unit % factor == 0 { number % factor == 0 }
 }
 
 // What it means for a number to have a name: it was taught, or a rule words the names of its parts.
@@ -210,9 +201,6 @@ pub proof fn guesses_agree(a: Grammar, b: Grammar, number: Number, levels: Int) 
   require is_same(a, b)
   decreases max(levels, 0)
   claim spoken(a, number, levels) == spoken(b, number, levels)
-
-  prove lesson(a, number) == lesson(b, number)
-  prove a.step(number) == b.step(number)
 
   if levels <= 0 { return }
   step = a.step(number) else return

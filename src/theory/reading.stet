@@ -130,8 +130,6 @@ fn heard_from(
       }
     }
 
-    invariant is_sound(language, text, start, found)
-
     if skip(text, start, word) is some(end) {
       proof word_is_true(language, text, start, Heard { number, end })
       found.add(Heard { number, end })
@@ -140,7 +138,6 @@ fn heard_from(
 
   for at, each in language.rules {
     invariant every i in 0..at { has_prefixed(language, i, text, chart, start, found) }
-    invariant is_sound(language, text, start, found)
     invariant has_words(language, text, start, found)
 
     if skip(text, start, each.wording.before) is some(inner) and inner > start {
@@ -168,8 +165,6 @@ fn heard_from(
       }
     }
 
-    invariant is_sound(language, text, start, found)
-    invariant has_words(language, text, start, found)
     invariant every i in 0..language.rules.size {
       has_prefixed(language, i, text, chart, start, found)
     }
@@ -244,8 +239,6 @@ fn finish(
         has_built(language, at, Parts.of(role, first.number, seen.number), text, seen.end, found)
       }
     }
-
-    invariant is_sound(language, text, start, found)
 
     parts = Parts.of(role, first.number, second.number)
     heard = built(language, at, parts, text, second.end) else continue

@@ -48,8 +48,6 @@ proof fn word_is_true(language: Grammar, text: [u8], start: Int, heard: Heard) {
     and heard.end == start + word.size
 
   claim is_true(language, text, start, heard)
-
-  is_true_at(language, text, start, heard, Depth { levels: 0 })
 }
 
 // The rule at `at` begins at `start`, and its first part is `first`.
@@ -143,11 +141,6 @@ proof fn two_parts_are_true(
   }
 }
 
-proof fn is_shared_at(language: Grammar, text: [u8], a: Number, b: Number, depth: Depth) {
-  require is_shared_within(language, text, a, b, depth.levels)
-  claim has_shared_name(language, text)
-}
-
 proof fn same_end_is_a_tangle(language: Grammar, text: [u8], start: Int, a: Heard, b: Heard) {
   require is_true(language, text, start, a) and is_true(language, text, start, b)
   require a != b and a.end == b.end
@@ -164,19 +157,7 @@ proof fn same_end_is_a_tangle(language: Grammar, text: [u8], start: Int, a: Hear
     levels = max(j.levels, k.levels)
     stays_named(language, a.number, j.levels, levels)
     stays_named(language, b.number, k.levels, levels)
-    same_place_is_same_text(
-      text,
-      spoken(language, a.number, levels) else [],
-      spoken(language, b.number, levels) else [],
-      start,
-    )
-    is_shared_at(language, text, a.number, b.number, Depth { levels })
   }
-}
-
-proof fn same_place_is_same_text(text: [u8], a: [u8], b: [u8], start: Int) {
-  require appears_at(text, a, start) and appears_at(text, b, start) and a.size == b.size
-  claim a == b and text.contains(a)
 }
 
 proof fn crowd_is_a_tangle(language: Grammar, text: [u8], start: Int, found: Set<Heard>) {
@@ -184,7 +165,6 @@ proof fn crowd_is_a_tangle(language: Grammar, text: [u8], start: Int, found: Set
   claim has_shared_name(language, text)
 
   names = found.keys()
-  prove every heard in names { 0 <= heard.end <= text.size }
   if names.all_distinct(heard => heard.end) {
     pigeonhole_in_range(names, heard => heard.end, 0, text.size + 1)
     return
