@@ -182,7 +182,7 @@ fn Game.play(edit self, move: Move) {
     }
     :undo => @undo()
     :gate(flock) => @look("/gate {flock.size}")
-    :count => @look("/count")
+    :count => @count()
     :grammar => {
       @look("/grammar")
       stranger = read_grammar(@reply)
@@ -224,6 +224,22 @@ fn Game.say(edit self, number: Int) {
     if other != number and @name(other) == name {
       expect @reply.contains("Careful! “{name}” is ambiguous")
     }
+  }
+}
+
+// She counts on from the gate, with each name beside its own number, until she has no name.
+fn Game.count(edit self) {
+  @look("/count")
+  first = question_in(@reply).number
+  rows = @reply.lines().filter(line => not line.starts_with("Careful!"))
+  for offset in 0..12 {
+    number = first.checked_add(offset) else return
+    name = @name(number) else {
+      expect rows[offset] == "I stop at {number.with_commas()}, which needs a new word."
+      return
+    }
+
+    expect rows[offset].trim() == "{number.with_commas()}  {name}"
   }
 }
 
