@@ -23,6 +23,7 @@
 - A line that looks like a number or begins with `/` is never a name, unless it follows `12 =`.
   Anything else is one, even "yes", though she then points out `/undo`.
 - Each number has one name, and the latest lesson wins. Two numbers may be given the same name.
+- Any command but `/help`, even `/undo`, drops her question about a number that she was asked to say.
 - A guess becomes a lesson only when it's accepted. `/count` and `/say` teach her nothing.
 - She keeps her theory while it foresees each lesson, and otherwise starts again from all the words,
   whatever order they came in. Accepting an offer to pile up words changes just that one rule.
@@ -36,7 +37,11 @@
 - A multiple of a unit that she multiplies is never said as a sum or a shortfall of a smaller unit.
 - She doesn't know place value, so "one two" for 12 is learned one row of ten at a time.
 - She asks for a word if a name would be built more than 200 levels deep, as happens when rules go
-  round in a circle.
+  round in a circle. The grammar doesn't mention that limit.
+- In the grammar, `[A]` and `[B]` stand for a rule's parts. A word that has those very characters
+  isn't told apart from them.
+- She doesn't repeat a warning in a turn. A complaint of a clash counts as one only if no third
+  number has the name. A warning about an offer is about the language with that offer accepted.
 - If a name has over a thousand partial readings, she says that she has lost count, and lists none.
 - Unasked, she looks for clashes among the taught numbers, the first thousand and the next thousand,
   and complains of the first. The grammar's last lines come from such a search too, not from a proof.

@@ -40,19 +40,40 @@ Nothing is saved. To come back to a language, keep your lines in a file, and run
 `cat FILE - | tmp/main`.
 
 ## What's proved
-These hold for any words and rules, and for every call that returns.
-- Teaching a word records it and changes no other taught word, and a number that has a taught word
-  is always named by it. Any other name is what a rule builds from the names of its parts.
-- A rule's parts really do add, multiply or subtract to the number.
-- Reading a name back finds every number that has that name, and no other, or else gives up openly.
-- When she takes a number's name to say it, and any other number has the same name, she adds a
-  warning, unless she has given one for that name in the same turn. Her next paragraph includes it.
+These hold for any words and rules, and for every call that returns. They begin once a line has
+been understood as a command.
+
+**Your words**
+- Teaching a word records it, `/forget` removes it, and neither changes another taught word. Enter
+  changes at most the word that she asked about. Only these and `/undo` change her words or rules.
+- `/undo` puts back the words, the rules and the gate as they were before the last change, and the
+  same words and rules give the same guesses.
+- A number that has a taught word is always named by it. Any other name is what the first rule that
+  fits builds from the names of its parts, which really do add, multiply or subtract to the number.
 - She finds a word to ask for exactly when she can't name a number, and it's never one she has.
+  That she then asks for it is only tested.
+
+**Ambiguity**
+- Reading a name back finds every number that has that name, and no other. She gives up only if
+  the name, or some stretch of it, is what the words and rules give for two numbers.
+- The code that words her replies can get a number's name only from the function that reads it back.
+  The compiler sees to that, since names are `internal` to src/theory. It does also get a rule's
+  own text, and the name that an exception overrules, as in `(not “han lo”)`. Those aren't read back.
+- If another number has a name that she takes, her answer to that line has a warning, and the answer
+  is printed whole. The warning gives the name and all its numbers, or five and a count if there
+  are more than six, or says that she gave up. No other name gets one.
+- A clash that she finds by counting ahead is real. That she finds one is only tested.
 
 ## What's only tested
-- The conversation around those: that each line is understood, that every name she prints has been
-  read back, what her warnings and questions say, and that `/undo` and `/forget` work.
+- That each line is understood, that each name is printed intact beside the right number, and what
+  her questions and her answer to `/read` say. Generated games play every kind of move but `/help`
+  and `/quit`, and check each reply's names and warnings by counting through about 200 numbers.
+- The printed grammar. A reader that has only her text has to rebuild every lesson, name other
+  numbers as she does, and be stuck where she is. It's tried on real and generated languages.
+- That she keeps to an accepted offer to pile up words, and that after `/undo` she goes on to learn
+  just as she would have.
 - How well she learns. The tests count in English, French, German, Japanese, Latin, Roman numerals,
   yan tan tethera and generated regular languages with bases from 3 to 12.
-- That the grammar's words, exceptions and rules are enough to rebuild every lesson.
+- That a name with accents is spelled the same when it's typed back.
 - The rhyme, her search ahead for clashes and gaps, and that no input crashes or hangs the program.
+  Indexes, arithmetic and a few assumptions are checked at run time, and a failure ends the game.
