@@ -45,7 +45,7 @@ been understood as a command.
 
 **Your words**
 - Teaching a word records it, `/forget` removes it, and neither changes another taught word. Enter
-  changes at most the word that she asked about. Only these and `/undo` change her words or rules.
+  changes no word but the one she asked about. Only these and `/undo` change her words or rules.
 - `/undo` puts back the words, the rules and the gate as they were before the last change, and the
   same words and rules give the same guesses.
 - A number that has a taught word is always named by it. Any other name is what the first rule that
@@ -61,7 +61,8 @@ been understood as a command.
   own text, and the name that an exception overrules, as in `(not “han lo”)`. Those aren't read back.
 - If another number has a name that she takes, her answer to that line has a warning, and the answer
   is printed whole. The warning gives the name and all its numbers, or five and a count if there
-  are more than six, or says that she gave up. No other name gets one.
+  are more than six, or says that she gave up. A name that's not shared gets no warning, unless she
+  gave up reading it.
 - A clash that she finds by counting ahead is real. That she finds one is only tested.
 
 ## What's only tested
