@@ -55,6 +55,20 @@ test "Latin falls short of a ten, once she has its word" {
   expect language.name(47) == "quadraginta septem"
 }
 
+// It counts by fives and 25s, and says 29 as one short of 30, and not as 25 and 4.
+fn one_short(n: Int) -> Text {
+  if n % 5 == 4 { return "ka to {one_short(n + 1)}" }
+  if n <= 3 { return ["ka", "mi", "su"][n - 1] }
+
+  (unit, word) = if n < 25 { (5, "han") } else { (25, "gro") }
+  if n % unit > 0 { return "{one_short(n - n % unit)} na {one_short(n % unit)}" }
+  if n == unit { word } else { "{one_short(n / unit)} {word}" }
+}
+
+test "a shortfall can be taken from the whole number" {
+  expect misses_above(5, 200, one_short) == [6, 9, 10, 24, 25, 29]
+}
+
 test "a rule goes when the word that it rests on is forgotten" {
   var language = Grammar {}
   _ = misses(edit language, 11, japanese)
