@@ -128,9 +128,23 @@ type Base = Int where 3 <= it <= 12
 // A language with no exceptions. It has words up to its base, and one for the base's square.
 data Regular { base: Base, sum: Joint, product: Joint, small_first: Bool, multiplier_first: Bool }
 
-fn Regular.name(self, n: Int) -> Text {
+type Few = Int where 1 <= it <= 2
+
+// The last few numbers before each multiple of the base are said as short of it. Above the square,
+// either the whole number falls short, or just what's added to the square.
+data Shortfall { most: Few, is_whole: Bool, small_first: Bool }
+
+fn Regular.name(self, n: Int, shortfall: Shortfall? = none) -> Text {
   roots = ["ka", "mi", "su", "lo", "pe", "ru", "ti", "wo", "bi", "ze", "fu", "dy"]
   square = @base * @base
+  lack = @base - n % @base
+  if shortfall is some(kind) and lack <= min(kind.most, (@base - 1) / 2) {
+    if kind.is_whole or n < square {
+      (small, big) = (roots[lack - 1], @name(n + lack, shortfall))
+      return if kind.small_first { "{small} to {big}" } else { "{big} less {small}" }
+    }
+  }
+
   if n <= @base { return roots[n - 1] }
   if n == square { return "gro" }
 
@@ -142,7 +156,8 @@ fn Regular.name(self, n: Int) -> Text {
     (rest, n - rest, @sum, @small_first)
   }
 
-  if in_order { @name(a) + joint.text + @name(b) } else { @name(b) + joint.text + @name(a) }
+  (first, second) = if in_order { (a, b) } else { (b, a) }
+  @name(first, shortfall) + joint.text + @name(second, shortfall)
 }
 
 test "she masters a regular language with a handful of corrections" (regular: Regular) {
@@ -158,6 +173,23 @@ test "she masters a regular language with a handful of corrections" (regular: Re
   teach(edit language, square * square, regular.name(square * square))
   for number in [1_000_000_007, rule.largest] {
     expect language.name(number) == regular.name(number)
+  }
+}
+
+test "she masters a regular language that falls short" (regular: Regular, shortfall: Shortfall) {
+  var language = Grammar {}
+  square = regular.base * regular.base
+  missed = misses(edit language, 3 * square, n => regular.name(n, shortfall))
+
+  // She also misses what's short of twice the base and of the square, whose words she hasn't heard
+  // yet, and the first sign of what falls short above the square.
+  expect missed.count(number => number > regular.base) <= 4 + 2 * shortfall.most + 1
+
+  // A slip makes her start again from all the words, and she has to find the same rules in them.
+  last = 3 * square
+  for word in ["zork", regular.name(last, shortfall)] { teach(edit language, last, word) }
+  for number in 1..square * (square - 1) {
+    expect (number, language.name(number)) == (number, regular.name(number, shortfall))
   }
 }
 
