@@ -34,7 +34,10 @@
 - A shortfall is at most half of its unit, and either divides the unit or is at most five.
 - She repeats a unit, as in XXX, about twice as often as she has heard it repeated, and then asks for
   a word. A language that never multiplies can't name every flock.
-- A multiple of a unit that she multiplies is never said as a sum or a shortfall of a smaller unit.
+- A shortfall is taken from the last part, so 109 is 100 + (10 − 1), unless the words are better
+  explained by taking every shortfall from the whole number, as in 110 − 1.
+- A multiple of a unit that she multiplies is never said as a sum or a shortfall of a smaller unit,
+  unless shortfalls are taken from the whole number.
 - She doesn't know place value, so "one two" for 12 is learned one row of ten at a time.
 - She asks for a word if a name would be built more than 200 levels deep, as happens when rules go
   round in a circle. The grammar doesn't mention that limit.

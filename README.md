@@ -74,7 +74,7 @@ been understood as a command.
 - That she keeps to an accepted offer to pile up words, and that after `/undo` she goes on to learn
   just as she would have.
 - How well she learns. The tests count in English, French, German, Japanese, Latin, Roman numerals,
-  yan tan tethera and generated regular languages with bases from 3 to 12.
+  yan tan tethera and generated regular languages with bases from 3 to 12, some of which fall short.
 - That a name with accents is spelled the same when it's typed back.
 - The rhyme, her search ahead for clashes and gaps, and that no input crashes or hangs the program.
   Indexes, arithmetic and a few assumptions are checked at run time, and a failure ends the game.

@@ -57,7 +57,8 @@ pub fn report_revision(edit speech: Speech, before: Grammar, after: Grammar) {
       "New rule:"
     }
 
-    line = "  {label} {describe_rule(edit speech, after, added)}"
+    reach = if added.takes_whole { ", ahead of any larger unit" } else { "" }
+    line = "  {label} {describe_rule(edit speech, after, added)}{reach}"
     speech.say(if example is some(text) { "{line}, as {text}" } else { line })
   }
 }

@@ -39,6 +39,19 @@ test "a correction replaces a rule" {
     """
 }
 
+test "she says when a shortfall turns out to take the whole number" {
+  lessons: List<(Number, Str)> = [
+    (4, "ka to han"),
+    (6, "han ka"),
+    (10, "mi han"),
+    (25, "gro"),
+    (29, "ka to gro han"),
+  ]
+
+  expect reaction_to(lessons)
+    .contains("Revised:  “ka to [A]” is A − 1 (A = 5, 10, 15, …), ahead of any larger unit, as ")
+}
+
 test "a new unit brings hunches" {
   expect reaction_to([(6, "han ka"), (10, "mi han"), (25, "gro")]) == """
     So 25 is “gro”. That sounds like a word to build on.

@@ -72,6 +72,14 @@ test "the grammar says when a rule gives way to a larger unit" {
     .contains("  1. “[A] wan” is A + 1 (A = 2, 4, 6, …)\n     It never makes a multiple of 5.\n")
 }
 
+test "the grammar says when a shortfall wins over a larger unit" {
+  language =
+    taught([(4, "ka to han"), (6, "han ka"), (10, "mi han"), (25, "gro"), (29, "ka to gro han")])
+
+  expect name_of(language, 34) == "ka to gro mi han"
+  check_printed(language, 700)
+}
+
 fn check_counting(last: Int, name: fn(Int) -> Text) {
   var language = Grammar()
   for number in 1..=last { learning.teach(edit language, number, name(number)) }

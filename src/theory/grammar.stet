@@ -18,12 +18,14 @@ pub fn Grammar.new() -> Grammar { Grammar {} }
 // How a number is built: the rule's position in the grammar, and the parts.
 pub data Step { rule: Size, parts: Parts }
 
-// Adds a rule behind those with larger units, and ahead of the more general ones of its own unit.
+// Adds a rule behind those with larger units, unless it takes the whole number, and ahead of the
+// more general ones of its own unit.
 pub fn Grammar.add_rule(edit self, take rule: Rule) {
   @rules.insert(0, rule)
-  @rules.sort_by(
-    each => (-each.unit, Int(each.operation), -each.bigs.low, each.smalls.high - each.smalls.low)
-  )
+  @rules.sort_by(each => {
+    breadth = each.smalls.high - each.smalls.low
+    (not each.takes_whole, -each.unit, Int(each.operation), -each.bigs.low, breadth)
+  })
 }
 
 // The rule at `at` is a sum or a shortfall, and an earlier rule multiplies a factor of the number.

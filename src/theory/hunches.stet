@@ -25,8 +25,8 @@ fn has_rule(language: Grammar, operation: Operation, unit: Number) -> Bool {
 
 // The rules of the largest unit that's below this number.
 fn rules_below(language: Grammar, number: Number) -> List<Rule> {
-  nearest = language.rules.first_where(each => each.unit < number) else return []
-  language.rules.filter(each => each.unit == nearest.unit)
+  nearest = language.units().filter(unit => unit < number).max() else return []
+  language.rules.filter(each => each.unit == nearest)
 }
 
 // A fresh word for a multiple of a unit, above all of its regular multiples, is taken for a new

@@ -46,26 +46,46 @@ pub fn forget(edit language: Grammar, number: Number) {
   language.rules = rules_for(language.words)
 }
 
+// What a shortfall is taken from: 109 is either 100 + (10 − 1) or 110 − 1.
+type Shortfalls = from_part | from_whole
+
+// Each way to fall short spoils the words of the other, so she can't get from one to the other a
+// rule at a time. She works out both theories, and keeps the one that leaves less to remember.
 fn rules_for(words: Map<Number, Word>) -> List<Rule> {
+  usual = theory_for(words, :from_part)
+  if not usual.rules.any(each => each.operation is :minus) { return usual.rules }
+
+  other = theory_for(words, :from_whole)
+  if burden(other) < burden(usual) { other.rules } else { usual.rules }
+}
+
+// The words to remember count first, and then the rules.
+fn burden(language: Grammar) -> (Int, Int) { (language.unexplained().size, language.rules.size) }
+
+fn theory_for(words: Map<Number, Word>, shortfalls: Shortfalls) -> Grammar {
   // Ties go by the order of the words, which /forget and /undo shuffle.
   var language = Grammar { words: Map.of_pairs(words.map((n, word) => (n, word)).sorted()) }
-  _ = add_best_rules(edit language)
+  _ = add_best_rules(edit language, shortfalls)
 
   // A hunch can name the parts of a word, and so reveal a rule that was hidden.
   loop {
     drop_idle_rules(edit language)
     hunches.add_hunches(edit language)
-    if not add_best_rules(edit language) { return language.rules }
+    if not add_best_rules(edit language, shortfalls) { return language }
   }
 }
 
 // Adds the best rule until none helps, and returns whether any did. Each one explains more words,
 // so this ends.
-fn add_best_rules(edit language: Grammar) -> Bool {
+fn add_best_rules(edit language: Grammar, shortfalls: Shortfalls) -> Bool {
   before = language.rules.size
   loop {
     unexplained = language.unexplained()
-    proposals = clues.proposals(language, unexplained)
+    var proposals = clues.proposals(language, unexplained)
+    for edit each in proposals {
+      each.rule.takes_whole = shortfalls is :from_whole and each.rule.operation is :minus
+    }
+
     best = best_rule(edit language, proposals, unexplained) else break
     language.add_rule(best)
   }

@@ -106,7 +106,14 @@ pub fn clings(text: Str) -> Bool {
 }
 
 // A part that isn't spoken can have only one value, or a listener couldn't tell what it was.
-pub data Rule { operation: Operation, unit: Number, bigs: Range, smalls: Range, wording: Wording }
+pub data Rule {
+  operation: Operation,
+  unit: Number,
+  bigs: Range,
+  smalls: Range,
+  wording: Wording,
+  takes_whole: Bool = false,  // it comes before larger units, so 109 is 110 − 1 and not 100 + 9
+}
   where wording.between is not none
     or if wording.first is :big { smalls.is_single() } else { bigs.is_single() }
 
