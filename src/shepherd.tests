@@ -55,6 +55,15 @@ test "she complains of a clash ahead, once, and notices when it's mended" {
   expect after("{clash}\n20 = lo-han").contains("I can't see any clash ahead now.")
 }
 
+test "a clash isn't forgotten when the gate moves away from it" {
+  clash = "han ka\n10 = mi han\n/gate 1000\nbel\n8000 = bel han su"
+  trouble = "“bel mi” is both 1,002 and 2,000."
+  expect after(clash).contains(trouble)
+  expect not after("{clash}\n/gate 1\n9 = zo").contains("I can't see any clash")
+  expect after("{clash}\n/gate 1\n{each("/grammar", "/quit")}").contains(trouble)
+  expect after("{clash}\n/gate 1\n8000 = han su bel").contains("I can't see any clash ahead now.")
+}
+
 test "a complaint of two numbers doesn't hide a third that has the name" {
   undone = after("han ka\n20 = han mi\n30 = han mi\n/forget 6\n/undo")
   expect undone.contains("“han mi” is both 7 and 20")
