@@ -3,7 +3,7 @@ import ./command { Command }
 import ./theory/doubt { alternatives, tangled }
 import ./theory/grammar { Checkpoint, Grammar, Word, is_same, keeps_others, leads_back, lesson }
 import ./theory/learning
-import ./theory/outlook { Clash }
+import ./theory/outlook { Clash, persists }
 import ./reaction
 import ./theory/reading
 import ./rhyme
@@ -218,6 +218,11 @@ fn Shepherd.undo(edit self, edit speech: Speech) {
 
 // Complains of the first clash that she can see, unless she has just done so.
 fn Shepherd.look_ahead(edit self, edit speech: Speech) {
+  // She withdraws a complaint only once it's mended.
+  claim if old @complaint is some(earlier) and @complaint is none {
+    not persists(earlier, @language)
+  }
+
   clash = outlook.first_clash(@language, @gate)
   if clash == @complaint { return }
 

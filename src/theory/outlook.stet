@@ -1,5 +1,5 @@
 // What she can see coming: the words that she'll need, and the names that will clash.
-import ./grammar { Grammar, is_called, max_levels }
+import ./grammar { Grammar, is_called, max_levels, spoken }
 import ./rule { Number, Range, Rule, largest }
 
 // How many numbers she counts through when she looks ahead.
@@ -7,6 +7,13 @@ const horizon = 1000
 
 // Two numbers that have the same name.
 pub type Clash { internal name: Text, internal first: Number, internal second: Number }
+
+// The two numbers still sound the same, whatever their name is now.
+pub spec fn persists(clash: Clash, language: Grammar) -> Bool {
+  clash.first != clash.second
+    and spoken(language, clash.first, max_levels) is some(name)
+    and spoken(language, clash.second, max_levels) == name
+}
 
 // Returns the number whose word she should ask for in order to say this one, or none if she can
 // say it already.
