@@ -63,7 +63,8 @@ been understood as a command.
   is printed whole. The warning gives the name and all its numbers, or five and a count if there
   are more than six, or says that she gave up. A name that's not shared gets no warning, unless she
   gave up reading it.
-- A clash that she finds by counting ahead is real. That she finds one is only tested.
+- A clash that she finds by counting ahead is real, and she goes on finding one until all those
+  that she has found are mended. That she finds one in the first place is only tested.
 
 ## What's only tested
 - That each line is understood, that each name is printed intact beside the right number, and what

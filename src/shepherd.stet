@@ -17,11 +17,13 @@ const counted_ahead = 12
 pub type Shepherd {
   pub readonly language: Grammar = Grammar(),
   pub readonly has_left: Bool = false,
-  gate: Number = 1,          // the next sheep, which has no taught name
-  errand: Number? = none,    // a number that she was asked to say, and lacks a word for
-  complaint: Clash? = none,  // the last clash that she complained of
+  gate: Number = 1,           // the next sheep, which has no taught name
+  errand: Number? = none,     // a number that she was asked to say, and lacks a word for
+  complaint: Clash? = none,   // the last clash that she complained of
+  clashes: List<Clash> = [],  // all that she has found, which she keeps an eye on
   history: List<Change> = [],
 }
+  claim if @complaint is some(clash) { @clashes.has(clash) }
 
 // How things stood before a number was taught or forgotten.
 data Change { language: Checkpoint, gate: Number }
@@ -100,6 +102,9 @@ fn Shepherd.obey(edit self, edit speech: Speech, order: Command) {
     is_untouched(old self, self) or is_recorded(old self, self)
   }
 
+  // She never loses sight of a clash.
+  claim (old @clashes).all(earlier => @clashes.has(earlier))
+
   // Only /quit ends the game.
   claim @has_left == (old @has_left or order is :quit)
 
@@ -121,7 +126,7 @@ fn Shepherd.obey(edit self, edit speech: Speech, order: Command) {
     :undo => @undo(edit speech)
     :help => speech.say(command.help)
     :count => @count_ahead(edit speech)
-    :grammar => write_up.write_grammar(edit speech, @language)
+    :grammar => @write_grammar(edit speech)
     :rhyme => rhyme.recite(edit speech, @language)
     :quit => @leave(edit speech)
   }
@@ -218,12 +223,10 @@ fn Shepherd.undo(edit self, edit speech: Speech) {
 
 // Complains of the first clash that she can see, unless she has just done so.
 fn Shepherd.look_ahead(edit self, edit speech: Speech) {
-  // She withdraws a complaint only once it's mended.
-  claim if old @complaint is some(earlier) and @complaint is none {
-    not persists(earlier, @language)
-  }
+  // She stops complaining only once every clash that she has found is mended.
+  claim if @complaint is none { @clashes.all(earlier => not persists(earlier, @language)) }
 
-  clash = outlook.first_clash(@language, @gate)
+  clash = @find_clash()
   if clash == @complaint { return }
 
   match clash {
@@ -232,6 +235,12 @@ fn Shepherd.look_ahead(edit self, edit speech: Speech) {
   }
 
   @complaint = clash
+}
+
+fn Shepherd.find_clash(edit self) -> Clash? {
+  clash = outlook.first_clash(@language, @gate, @clashes)
+  if clash is some(found) { @clashes.push_unique(found) }
+  clash
 }
 
 fn Shepherd.read(self, edit speech: Speech, word: Word) {
@@ -258,10 +267,15 @@ fn Shepherd.count_ahead(self, edit speech: Speech) {
   }
 }
 
+fn Shepherd.write_grammar(edit self, edit speech: Speech) {
+  clash = @find_clash()
+  write_up.write_grammar(edit speech, @language, clash)
+}
+
 fn Shepherd.leave(edit self, edit speech: Speech) {
   if not @language.is_blank() {
     speech.say("That's the last of them. Here's what I've learned.\n")
-    write_up.write_grammar(edit speech, @language)
+    @write_grammar(edit speech)
     speech.say("")
     rhyme.recite(edit speech, @language)
   }

@@ -3,11 +3,12 @@ import unicode
 import ./describe { describe_example, describe_rule, describe_units }
 import ./theory/doubt { listed }
 import ./theory/grammar { Grammar }
-import ./theory/outlook
+import ./theory/outlook { Clash }
 import ./theory/rule { Number }
 import ./theory/speech { Speech }
 
-pub fn write_grammar(edit speech: Speech, language: Grammar) {
+// It ends with a complaint of the clash, if she has found one.
+pub fn write_grammar(edit speech: Speech, language: Grammar, clash: Clash?) {
   if language.is_blank() { return speech.say("I have no words to write about yet.") }
 
   speech.say("A SHORT GRAMMAR")
@@ -28,7 +29,7 @@ pub fn write_grammar(edit speech: Speech, language: Grammar) {
     none => "\nI've found no flock too large to name."
   })
 
-  if outlook.first_clash(language, 1) is some(clash) { speech.complain(language, clash) }
+  if clash is some(found) { speech.complain(language, found) }
 }
 
 // A unit's word is one to build on, even if the rules could have done without it.

@@ -5,7 +5,7 @@ import ./theory/samples { fives, name_of }
 
 fn written(language: Grammar) -> Text {
   var speech = Speech()
-  write_grammar(edit speech, language)
+  write_grammar(edit speech, language, outlook.first_clash(language, 1))
   speech.finish()
 }
 

@@ -77,8 +77,9 @@ pub fn first_gap(language: Grammar) -> Number? {
   trials.filter_map(number => word_needed(language, number)).min()
 }
 
-// Returns the first clash among the small numbers, the taught ones and those from `next` on.
-pub fn first_clash(language: Grammar, next: Number) -> Clash? {
+// Returns the first clash among the small numbers, the taught ones, those from `next` on and those
+// that have clashed before.
+pub fn first_clash(language: Grammar, next: Number, known: [Clash] = []) -> Clash? {
   // She never complains of a clash that isn't there.
   claim if result is some(clash) {
     clash.first < clash.second
@@ -86,7 +87,11 @@ pub fn first_clash(language: Grammar, next: Number) -> Clash? {
       and is_called(language, clash.second, clash.name)
   }
 
+  // She finds none only if every clash that she knew of is mended.
+  claim if result is none { known.all(clash => not persists(clash, language)) }
+
   var numbers = count_from(1) + count_from(next) + language.words.keys()
+  numbers += known.map(clash => clash.first) + known.map(clash => clash.second)
   numbers.sort()
   numbers.dedup()
 
@@ -96,9 +101,17 @@ pub fn first_clash(language: Grammar, next: Number) -> Clash? {
       numbers[..at].has(owner) and is_called(language, owner, name)
     }
 
+    invariant every seen in numbers[..at] {
+      spoken(language, seen, max_levels) is none or any _name, owner in owners { owner == seen }
+    }
+
     name = language.name(number) else continue
     if owners.get(name) is some(first) { return Clash { name, first, second: number } }
     owners[name] = number
+  }
+
+  prove every clash in known { not persists(clash, language) } by {
+    prove numbers.has(clash.first) and numbers.has(clash.second)
   }
 
   none
