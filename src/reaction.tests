@@ -52,6 +52,15 @@ test "she says when a shortfall turns out to take the whole number" {
     .contains("Revised:  “ka to [A]” is A − 1 (A = 5, 10, 15, …), ahead of any larger unit, as ")
 }
 
+test "a dropped rule isn't worded with the word that ended it" {
+  expect reaction_to([(10, "mi han"), (15, "su han"), (5, "pe")]) == """
+    A new word: 5 is “pe”.
+      Dropped:  “[B] [5]” is B × 5 (B = 2 to 4)
+      New rule: “[B] han” is B × 5 (B = 2 to 4), as “mi han” is 2 × 5
+
+    """
+}
+
 test "a new unit brings hunches" {
   expect reaction_to([(6, "han ka"), (10, "mi han"), (25, "gro")]) == """
     So 25 is “gro”. That sounds like a word to build on.
