@@ -1,4 +1,5 @@
 // Whole games of generated moves, checked against a plain record of what was taught.
+import ./describe { describe_rule }
 import ./theory/grammar { Grammar }
 import ./listener { check_warnings, numbers_in }
 import ./theory/outlook
@@ -6,6 +7,7 @@ import ./reader { read_grammar }
 import ./theory/rule { largest }
 import ./shepherd { Shepherd }
 import ./theory/samples { name_of }
+import ./theory/speech { Speech }
 
 table Flock   | size: Int {
   one         | 1
@@ -121,7 +123,9 @@ fn Game.short_name(self, flock: Flock) -> Text {
 // Whatever was typed, she still has exactly the lessons, guesses just when she has a name, and
 // owns up to each shared name that she prints.
 fn Game.type_line(edit self, line: Str) {
+  before = @keeper.language
   @reply = @keeper.hear(line.bytes)
+  check_dropped(@reply, before)
   expect @keeper.language.taught().size == @taught.size
   for number, word in @taught { expect @name(number) == word }
 
@@ -136,6 +140,21 @@ fn Game.type_line(edit self, line: Str) {
     earlier = rest.lines().filter(each => each.contains("“{question.offer else ""}” is ambiguous"))
     warned = if text.contains("Careful!") { "{text}" } else { "{text}{earlier.join("\n")}" }
     _ = check_warnings(warned, @promised(), counted)
+  }
+}
+
+// A rule that she says she has dropped is one that she had, where [5] stands for what 5 was called.
+fn check_dropped(reply: Str, before: Grammar) {
+  for line in reply.lines() {
+    var dropped: Text = line.strip_prefix("  Dropped:  ") else continue
+    for piece in line.split('[') {
+      digits = piece.cut(']').0
+      name = name_of(before, digits.replace(",", "").to_int() else continue) else continue
+      dropped = dropped.replace("[{digits}]", name)
+    }
+
+    var speech = Speech()
+    expect before.rules.map(held => describe_rule(edit speech, before, held)).has(dropped)
   }
 }
 
