@@ -42,7 +42,8 @@
 - She asks for a word if a name would be built more than 200 levels deep, as happens when rules go
   round in a circle. The grammar doesn't mention that limit.
 - In the grammar, `[A]` and `[B]` stand for a rule's parts. A word that has those very characters
-  isn't told apart from them.
+  isn't told apart from them. `[5]` stands for the name of 5 if she has none, or in a dropped rule
+  if that name has just changed.
 - She doesn't repeat a warning in a turn. A complaint of a clash counts as one only if no third
   number has the name. A warning about an offer is about the language with that offer accepted.
 - If a name has over a thousand partial readings, she says that she has lost count, and lists none.

@@ -6,10 +6,20 @@ import ./theory/speech { Speech }
 
 // As in: “[A] [B]” is A + B (A = 5, 10, 15, …; B = 1 to 4)
 pub fn describe_rule(edit speech: Speech, language: Grammar, used: Rule) -> Text {
+  describe_former_rule(edit speech, language, language, used)
+}
+
+// Describes a rule that she had when her language was `former`.
+pub fn describe_former_rule(
+  edit speech: Speech,
+  former: Grammar,
+  language: Grammar,
+  used: Rule,
+) -> Text {
   role = used.wording.first
-  first = slot(edit speech, language, used, role)
+  first = slot(edit speech, former, language, used, role)
   second = if used.wording.speaks_both() {
-    slot(edit speech, language, used, role.other())
+    slot(edit speech, former, language, used, role.other())
   } else {
     ""
   }
@@ -65,10 +75,12 @@ table plural(unit: Int) -> Text {
   else      => "{unit.with_commas()}s"
 }
 
-// A part that's always the same number is shown by its name.
-fn slot(edit speech: Speech, language: Grammar, used: Rule, role: Role) -> Text {
+// A part that's always the same number is shown by its name, unless that has changed since
+// `former`.
+fn slot(edit speech: Speech, former: Grammar, language: Grammar, used: Rule, role: Role) -> Text {
   range = used.range(role)
-  if range.is_single() and speech.name(language, range.low) is some(name) { return name }
+  has_one_name = range.is_single() and former.agrees_with(language, range.low)
+  if has_one_name and speech.name(language, range.low) is some(name) { return name }
   "[{term(used, role)}]"
 }
 

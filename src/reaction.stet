@@ -1,5 +1,5 @@
 // What she says on hearing a word: how it has changed her theory, or that it's an exception.
-import ./describe { describe_example, describe_rule, describe_units }
+import ./describe { describe_example, describe_former_rule, describe_rule, describe_units }
 import ./theory/grammar { Grammar }
 import ./theory/rule { Number, Rule }
 import ./theory/speech { Speech }
@@ -41,7 +41,7 @@ pub fn report_revision(edit speech: Speech, before: Grammar, after: Grammar) {
 
   for dropped in before.rules {
     if not after.rules.any(each => is_version_of(each, dropped)) {
-      speech.say("  Dropped:  {describe_rule(edit speech, after, dropped)}")
+      speech.say("  Dropped:  {describe_former_rule(edit speech, before, after, dropped)}")
     }
   }
 
