@@ -31,3 +31,7 @@ test "a slip is never taken for a name" {
   expect parse("a\u{1b}[A") fails Mistake.unreadable
   expect parse([0xff]) fails Mistake.unreadable
 }
+
+test "a number that she can't read isn't taken for a name" {
+  expect parse(each("1 000", "1 000 = mille", "１２", "１２ = 十二")) fails Mistake.not_a_flock
+}
