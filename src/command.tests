@@ -35,3 +35,46 @@ test "a slip is never taken for a name" {
 test "a number that she can't read isn't taken for a name" {
   expect parse(each("1 000", "1 000 = mille", "１２", "１２ = 十二")) fails Mistake.not_a_flock
 }
+
+// Ways that people write numbers. Each script's digits begin at its zero.
+table Script | zero: u32 {
+  ascii      | 0x30
+  arabic     | 0x660
+  devanagari | 0x966
+  thai       | 0xe50
+  full_width | 0xff10
+}
+
+table Grouping | text: Str {
+  plain        | ""
+  comma        | ","
+  point        | "."
+  space        | " "
+  thin_space   | "\u{202f}"
+  underscore   | "_"
+  apostrophe   | "'"
+  curly        | "’"
+}
+
+test "however a number is written, she takes it for that number or refuses it" (
+  number: Number,
+  script: Script,
+  grouping: Grouping,
+) {
+  var digits = ""
+  for byte in number.with_commas().bytes {
+    if byte == ',' {
+      digits.add(grouping.text)
+    } else {
+      digits.push_char(Char.of(script.zero + u32(byte - '0')) else panic("it's a digit"))
+    }
+  }
+
+  is_usual = digits == "{number}" or digits == number.with_commas()
+  if is_usual {
+    expect parse(digits) == :say(number)
+    expect parse("{digits} = ka") == :teach(number, "ka")
+  } else {
+    expect parse(each(digits, "{digits} = ka")) fails Mistake.not_a_flock
+  }
+}
