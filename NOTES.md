@@ -21,7 +21,8 @@
   accent don't. A name can't have control characters, or begin with an accent that has no letter.
 - No rule puts an accent or another mark on a part's last letter, so such words are learned singly.
 - A line that looks like a number or begins with `/` is never a name, unless it follows `12 =`.
-  Anything else is one, even "yes", though she then points out `/undo`.
+  Anything else is one, even "yes", though she then points out `/undo`. She reads a number as 1000
+  or 1,000, and refuses 1 000 or the digits of another script.
 - Each number has one name, and the latest lesson wins. Two numbers may be given the same name.
 - Any command but `/help`, even `/undo`, drops her question about a number that she was asked to say.
 - A guess becomes a lesson only when it's accepted. `/count` and `/say` teach her nothing.

@@ -22,7 +22,7 @@ pub type Mistake = unreadable | not_a_flock | no_words | loose_accent | unknown_
 
 pub table explain(mistake: Mistake) -> Text {
   :unreadable      => "I can't pronounce that. Please use plain text, with no control characters."
-  :not_a_flock     => "I need a flock size there, in digits, from 1 to {largest.with_commas()}."
+  :not_a_flock     => "I need a flock size there, in plain digits, from 1 to {largest.with_commas()}."
   :no_words        => "I need some words there."
   :loose_accent    => "I can't pronounce an accent that has no letter before it."
   :unknown_command => "I don't know that command. /help lists them."
@@ -78,10 +78,14 @@ fn parse_order(text: Str) -> Command {
   }
 }
 
-// Whether the text was meant as a number, even if it's no flock size, such as -3 or 2.5.
+// Whether the text was meant as a number, even if it's no flock size, such as -3 or 2.5, or isn't
+// written as she reads them, such as 1 000 or １２.
 fn is_numeral(text: Str) -> Bool {
-  text.bytes.any(b => b.is_digit()) and text.bytes.all(b => b is '0'..='9' | ',' | '.' | '-' | '+')
+  text.chars.any(c => is_any_digit(c))
+    and text.chars.all(c => is_any_digit(c) or c is ',' | '.' | ' ' | '_' | '\'' | '’' | '-' | '+')
 }
+
+fn is_any_digit(c: Char) -> Bool { unicode.category(c) is :decimal_number }
 
 fn parse_number(text: Str) -> Number {
   number = text.replace(",", "").to_int() else fail Mistake.not_a_flock

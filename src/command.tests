@@ -17,6 +17,8 @@ test "spaces and accents are tidied, and capitals are kept" {
 test "any text can be a name" {
   expect parse("a = b") == :answer("a = b")
   expect parse("2 = 10") == :teach(2, "10")
+  expect parse("2 = 1 0") == :teach(2, "1 0")
+  expect parse("ka 2") == :answer("ka 2")
   expect parse("3 = ///") == :teach(3, "///")
 }
 
