@@ -89,6 +89,7 @@ pub fn Grammar.round_units(self, at: Size) -> List<Number> {
       }
     }
   } by {
+    // A sum or a shortfall is never a multiple of its own unit, so those can be left out.
     prove number % used.unit != 0
     prove products.has(@rules[i])
   }
