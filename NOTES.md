@@ -6,6 +6,14 @@
   (five fives), and offers to pile up the old word. Once that's accepted, nothing is out of reach
   in a language whose rules name every number below that one.
 - The spec doesn't ask for a language to be kept between runs, so nothing is saved.
+- Should rule 5 cover more kinds of regular language? She never masters place value (about 60
+  corrections to reach 500 in tens), counting toward the next ten (21 as "one of the third ten"), or
+  a large shortfall that doesn't divide its unit (9 short of 20). Each needs a new kind of rule, or
+  would have her find more rules by chance.
+- Should invisible characters tell names apart? They do now, so "ka" with a pasted zero-width space
+  looks like "ka" and gets no warning. Dropping them would respell Persian words and some emoji.
+- Should `/undo` go back to her question about a number that she was asked to say? It now goes back
+  to the gate, so a word that's retyped without reading her question names the wrong sheep.
 
 ## What must always hold
 1. She says every number exactly as I last taught it, whatever her theory is.
