@@ -1,4 +1,6 @@
 const roots = "ka\nmi\nsu\nlo\nhan\n"
+const fives = "han ka\n10 = mi han"  // After the roots, these teach her to add and multiply.
+const guess_at_seven = "\nSheep 7. I say “han mi”. Right? (Enter, or correct me)\n"
 
 // Teaches the words for 1 to 5, goes on with the script, and returns her last answer.
 fn after(script: Str) -> Text {
@@ -95,6 +97,43 @@ test "a slip can be taken back" {
   expect after("/forget 2").ends_with("What do you call 2?\n")
   expect after("/forget 2\n/undo\n2").starts_with("2 sheep: “mi”\n")
   expect after("/forget 9").starts_with("You haven't taught me 9.\n")
+}
+
+const question_for_sixty = """
+
+  To say 60, I need a new word. What do you call 25?
+  (Or press Enter for “han han”, and I'll pile up words like that from now on.)
+
+  """
+
+test "after /undo, a retyped word names the number that she had asked about" {
+  expect after("{fives}\n60") == question_for_sixty
+  expect after("{fives}\n60\nbell\n/undo").ends_with(question_for_sixty)
+  expect after("{fives}\n60\nbell\n/undo\nbel")
+    .ends_with("\n60 sheep: “mi bel mi han”\n{guess_at_seven}")
+}
+
+test "each /undo in a row brings back its own question" {
+  script = "{fives}\n1000\ngro\nbel\n/undo"
+  expect after(script).contains("\nTo say 1,000, I need a new word. What do you call 625?\n")
+  expect after("{script}\n/undo")
+    .contains("\nTo say 1,000, I need a new word. What do you call 25?\n")
+
+  third = after("{script}\n/undo\n/undo")
+  expect third.starts_with("Very well, 10 is as it was.\n") and third.ends_with(guess_at_seven)
+  expect not third.contains("1,000")
+}
+
+test "/undo brings back a question that /forget dropped" {
+  expect not after("{fives}\n60\n/forget 6").contains("To say 60")
+  expect after("{fives}\n60\n/forget 6\n/undo").ends_with(question_for_sixty)
+  expect after("{fives}\n60\n/forget 6\n/undo\n").contains("\n60 sheep: “mi han mi han”\n")
+}
+
+test "with nothing to undo, her question stays" {
+  var keeper = Shepherd()
+  question = keeper.hear("60".bytes)
+  expect keeper.hear("/undo".bytes) == "There's nothing to undo.\n{question}"
 }
 
 test "a word that was forgotten and restored counts as it did before" {
