@@ -58,18 +58,19 @@ table Opening | script: Str {
 }
 
 // What her last reply asks for, as the player reads it. Enter accepts `offer`.
-data Question { number: Int, offer: Text?, is_piled_up: Bool }
+data Question { wording: Text, number: Int, offer: Text?, is_piled_up: Bool }
 
 fn question_in(reply: Str) -> Question {
   paragraph = reply.cut_last_text("\n\n").1 else reply
+  wording = paragraph.trim().lines().filter(line => not line.starts_with("Careful!")).join("\n")
   if between(paragraph, "I say “", "”") is some(guess) {
     number = number_between(paragraph, "Sheep ", ".")
-    return Question { number, offer: guess, is_piled_up: false }
+    return Question { wording, number, offer: guess, is_piled_up: false }
   }
 
   offer = between(paragraph, "(Or press Enter for “", "”")
   number = number_between(paragraph, "What do you call ", "?")
-  Question { number, offer, is_piled_up: offer is not none }
+  Question { wording, number, offer, is_piled_up: offer is not none }
 }
 
 fn between(text: Str, opening: Str, closing: Str) -> Text? {
@@ -81,7 +82,7 @@ fn number_between(text: Str, opening: Str, closing: Str) -> Int {
 }
 
 // How things stood before a lesson, for /undo to restore.
-data Earlier { taught: Map<Int, Text>, names: List<Text?> }
+data Earlier { taught: Map<Int, Text>, names: List<Text?>, question: Question }
 
 data Game { keeper: Shepherd, reply: Text, taught: Map<Int, Text>, past: List<Earlier> = [] }
 
@@ -172,7 +173,9 @@ fn Game.look(edit self, line: Str) {
   expect @keeper.language == before
 }
 
-fn Game.remember(edit self) { @past.push(Earlier { taught: @taught, names: @names() }) }
+fn Game.remember(edit self) {
+  @past.push(Earlier { taught: @taught, names: @names(), question: question_in(@reply) })
+}
 
 fn Game.teach(edit self, line: Str, number: Int, word: Str) {
   @remember()
@@ -223,11 +226,19 @@ fn Game.press_enter(edit self) {
   }
 }
 
+// She asks what she was asking before the last change, or what she's asking now if there's none.
 fn Game.undo(edit self) {
-  earlier = @past.pop() else return @look("/undo")
+  earlier = @past.pop() else {
+    question = question_in(@reply)
+    @look("/undo")
+    expect question_in(@reply) == question
+    return
+  }
+
   @taught = earlier.taught
   @type_line("/undo")
   expect @names() == earlier.names
+  expect question_in(@reply) == earlier.question
 }
 
 // She asks for a word, or says the number with a warning if counting finds another of that name.
@@ -297,26 +308,25 @@ test "a shared name is warned of wherever she prints it" {
 
 type FewMoves = List<Move> where it.size <= 5
 
-// After /undo, the game goes on as if the slip had never been typed.
+// After /undo, the game goes on as if the slips had never been typed.
 test "/undo leaves no trace of a slip" (
   opening: Opening,
-  flock: Flock,
-  slip: Coinage?,
+  errand: Flock?,
+  slips: FewMoves,
   later: FewMoves,
 ) {
+  set_time_limit(120s)
   var game = Game(opening)
-  game.look("/count")  // This ends any errand, as /undo does.
+  if errand is some(flock) { game.say(flock.size) }
 
+  // What's typed before the first change isn't taken back, so both games have it.
   var twin = copy game
-  if slip is some(coinage) {
-    twin.play(:teach(flock, coinage))
-  } else if twin.taught.has(flock.size) {
-    twin.play(:forget(flock))
-  } else {
-    return
+  for move in slips {
+    twin.play(move)
+    if twin.past.size <= game.past.size { game = copy twin }
   }
 
-  twin.undo()
+  while twin.past.size > game.past.size { twin.undo() }
   for move in later {
     expect question_in(twin.reply) == question_in(game.reply)
     game.play(move)
