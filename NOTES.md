@@ -12,8 +12,6 @@
   would have her find more rules by chance.
 - Should invisible characters tell names apart? They do now, so "ka" with a pasted zero-width space
   looks like "ka" and gets no warning. Dropping them would respell Persian words and some emoji.
-- Should `/undo` go back to her question about a number that she was asked to say? It now goes back
-  to the gate, so a word that's retyped without reading her question names the wrong sheep.
 
 ## What must always hold
 1. She says every number exactly as I last taught it, whatever her theory is.
@@ -22,6 +20,8 @@
 4. The grammar that she writes is enough to rebuild every word that I taught.
 5. If my language is regular, she soon guesses it, and then needs no more corrections.
 6. Nothing that I type ends the game by accident, and a slip can be taken back.
+7. After `/undo`, the game goes on as if I had never typed the slip, and she asks what she was
+   asking then.
 
 ## Other rules
 - A flock has from 1 to 9,223,372,036,854,775,807 sheep. There's no word for zero.
@@ -32,7 +32,8 @@
   Anything else is one, even "yes", though she then points out `/undo`. She reads a number as 1000
   or 1,000, and refuses 1 000 or the digits of another script.
 - Each number has one name, and the latest lesson wins. Two numbers may be given the same name.
-- Any command but `/help`, even `/undo`, drops her question about a number that she was asked to say.
+- Any command but `/help` and `/undo` drops her question about a number that she was asked to say.
+  With nothing to undo, her question stays.
 - A guess becomes a lesson only when it's accepted. `/count` and `/say` teach her nothing.
 - She keeps her theory while it foresees each lesson, and otherwise starts again from all the words,
   whatever order they came in. Accepting an offer to pile up words changes just that one rule.

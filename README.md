@@ -32,7 +32,8 @@ Here is part of a game, after `ka`, `mi`, `su`, `lo` and `han` for 1 to 5. Your 
 | `/read han mi` | have her read a name back |
 | `/count` | have her count ahead by herself |
 | `/gate 100` | skip to that sheep |
-| `/forget 12`, `/undo` | take back a word, or your last change |
+| `/forget 12` | take back a word |
+| `/undo` | take back your last change, and go back to the question that she was asking then |
 | `/grammar`, `/rhyme`, `/help` | see those |
 | `/quit` or the end of the input | finish, with the grammar and the rhyme |
 
@@ -46,8 +47,9 @@ been understood as a command.
 **Your words**
 - Teaching a word records it, `/forget` removes it, and neither changes another taught word. Enter
   changes no word but the one she asked about. Only these and `/undo` change her words or rules.
-- `/undo` puts back the words, the rules and the gate as they were before the last change, and the
-  same words and rules give the same guesses.
+- `/undo` puts back the words, the rules, the gate and any number that she was trying to say, as
+  they were before the last change, and the same words and rules give the same guesses. With
+  nothing to undo, it changes nothing.
 - A number that has a taught word is always named by it. Any other name is what the first rule that
   fits builds from the names of its parts, which really do add, multiply or subtract to the number.
 - She finds a word to ask for exactly when she can't name a number, and it's never one she has.
@@ -72,8 +74,8 @@ been understood as a command.
   and `/quit`, and check each reply's names and warnings by counting through about 200 numbers.
 - The printed grammar. A reader that has only her text has to rebuild every lesson, name other
   numbers as she does, and be stuck where she is. It's tried on real and generated languages.
-- That she keeps to an accepted offer to pile up words, and that after `/undo` she goes on to learn
-  just as she would have.
+- That she keeps to an accepted offer to pile up words, and that after `/undo` she asks her question
+  in the same words, and goes on to learn just as she would have.
 - How well she learns. The tests count in English, French, German, Japanese, Latin, Roman numerals,
   yan tan tethera and generated regular languages with bases from 3 to 12, some of which fall short.
 - That a name with accents is spelled the same when it's typed back.

@@ -26,7 +26,7 @@ pub type Shepherd {
   claim if @complaint is some(clash) { @clashes.has(clash) }
 
 // How things stood before a number was taught or forgotten.
-data Change { language: Checkpoint, gate: Number }
+data Change { language: Checkpoint, gate: Number, errand: Number? }
 
 spec fn is_taught(before: Grammar, after: Grammar, number: Number, word: Word) -> Bool {
   lesson(after, number) == word and keeps_others(before, after, number)
@@ -42,12 +42,14 @@ spec fn is_recorded(before: Shepherd, after: Shepherd) -> Bool {
     and identical(after.history[..after.history.size - 1], before.history[..])
     and leads_back(change.language, after.language, before.language)
     and change.gate == before.gate
+    and change.errand == before.errand
 }
 
 spec fn is_undone(before: Shepherd, after: Shepherd) -> Bool {
-  change = before.history.last() else return is_untouched(before, after)
+  change = before.history.last() else return identical(after, before)
   identical(after.history[..], before.history[..before.history.size - 1])
     and after.gate == change.gate
+    and after.errand == change.errand
     and every earlier: Grammar {
       if leads_back(change.language, before.language, earlier) { is_same(after.language, earlier) }
     }
@@ -108,7 +110,7 @@ fn Shepherd.obey(edit self, edit speech: Speech, order: Command) {
   // Only /quit ends the game.
   claim @has_left == (old @has_left or order is :quit)
 
-  if order is not :agree | :answer(_) | :teach(_, _) | :help { @errand = none }
+  if order is :read(_) | :gate(_) | :count | :grammar | :rhyme | :quit { @errand = none }
 
   match order {
     :agree => @agree(edit speech)
@@ -122,8 +124,11 @@ fn Shepherd.obey(edit self, edit speech: Speech, order: Command) {
     :say(number) => @errand = number
     :read(word) => @read(edit speech, word)
     :gate(number) => @gate = @untaught_from(number)
-    :forget(number) => @forget(edit speech, number)
-    :undo => @undo(edit speech)
+    :forget(number) => {
+      @forget(edit speech, number)
+      @errand = none  // This comes last, so that /undo can bring the errand back.
+    }
+    :undo => return @undo(edit speech)  // Any errand that it leaves still lacks its word.
     :help => speech.say(command.help)
     :count => @count_ahead(edit speech)
     :grammar => @write_grammar(edit speech)
@@ -208,7 +213,7 @@ fn Shepherd.forget(edit self, edit speech: Speech, number: Number) {
 }
 
 fn Shepherd.remember(edit self, number: Number) {
-  @history.push(Change { language: @language.checkpoint(number), gate: @gate })
+  @history.push(Change { language: @language.checkpoint(number), gate: @gate, errand: @errand })
 }
 
 fn Shepherd.undo(edit self, edit speech: Speech) {
@@ -216,6 +221,7 @@ fn Shepherd.undo(edit self, edit speech: Speech) {
   before = @language
   @language.restore(change.language)
   @gate = change.gate
+  @errand = change.errand
   speech.say("Very well, {change.language.number.with_commas()} is as it was.")
   reaction.report_revision(edit speech, before, @language)
   @look_ahead(edit speech)
