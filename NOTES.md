@@ -1,6 +1,10 @@
 # Notes
 
 ## Open questions
+- Should `/undo` also make her forget the clashes that she has seen since the slip? Rule 7 could be
+  read so, but she could then say that she sees no clash while one that she complained of is still
+  there. So she keeps an eye on those numbers. All that this changes is which real clash she
+  complains of, and when.
 - The spec says both that she can say any flock size in the end, and that she asks for a new word
   when her rules can't build a number. Here she asks when a multiplier would reach its own unit
   (five fives), and offers to pile up the old word. Once that's accepted, nothing is out of reach

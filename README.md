@@ -75,7 +75,8 @@ been understood as a command.
 - The printed grammar. A reader that has only her text has to rebuild every lesson, name other
   numbers as she does, and be stuck where she is. It's tried on real and generated languages.
 - That she keeps to an accepted offer to pile up words, and that after `/undo` she asks her question
-  in the same words, and goes on to learn just as she would have.
+  in the same words, and goes on to learn and answer just as she would have. The one difference is
+  that she remembers any clash that she saw in between.
 - How well she learns. The tests count in English, French, German, Japanese, Latin, Roman numerals,
   yan tan tethera and generated regular languages with bases from 3 to 12, some of which fall short.
 - That a name with accents is spelled the same when it's typed back.

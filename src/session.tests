@@ -308,6 +308,12 @@ test "a shared name is warned of wherever she prints it" {
 
 type FewMoves = List<Move> where it.size <= 5
 
+// What she says, apart from her remarks on clashes, since she doesn't forget one that she has seen.
+fn without_clashes(reply: Str) -> Text {
+  remarks = ["I counted ahead and found trouble", "I can't see any clash", "Careful!"]
+  reply.lines().filter(line => not remarks.any(remark => line.starts_with(remark))).join("\n")
+}
+
 // After /undo, the game goes on as if the slips had never been typed.
 test "/undo leaves no trace of a slip" (
   opening: Opening,
@@ -332,6 +338,7 @@ test "/undo leaves no trace of a slip" (
     game.play(move)
     twin.play(move)
     expect twin.keeper.language == game.keeper.language
+    expect without_clashes(twin.reply) == without_clashes(game.reply)
   }
 }
 

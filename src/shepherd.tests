@@ -66,6 +66,15 @@ test "a clash isn't forgotten when the gate moves away from it" {
   expect after("{clash}\n/gate 1\n8000 = han su bel").contains("I can't see any clash ahead now.")
 }
 
+test "/undo doesn't make her forget a clash that's still there" {
+  unseen = "{fives}\n1000 = bel\n8000 = bel han su\n/gate 1000"
+  trouble = "“bel mi” is both 1,002 and 2,000."
+  expect not after("{unseen}\n/gate 1\n/grammar").contains(trouble)
+  expect after("{unseen}\n9 = zo").contains(trouble)
+  expect not after("{unseen}\n9 = zo\n/undo").contains("I can't see any clash")
+  expect after("{unseen}\n9 = zo\n/undo\n/gate 1\n/grammar").contains(trouble)
+}
+
 test "a complaint of two numbers doesn't hide a third that has the name" {
   undone = after("han ka\n20 = han mi\n30 = han mi\n/forget 6\n/undo")
   expect undone.contains("“han mi” is both 7 and 20")
