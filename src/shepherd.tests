@@ -2,12 +2,15 @@ const roots = "ka\nmi\nsu\nlo\nhan\n"
 const fives = "han ka\n10 = mi han"  // After the roots, these teach her to add and multiply.
 const guess_at_seven = "\nSheep 7. I say “han mi”. Right? (Enter, or correct me)\n"
 
-// Teaches the words for 1 to 5, goes on with the script, and returns her last answer.
-fn after(script: Str) -> Text {
+// Plays the script in a new game, and returns her last answer.
+fn last_answer(script: Str) -> Text {
   var keeper = Shepherd(), answer = ""
-  for line in (roots + script).split('\n') { answer = keeper.hear(line.bytes) }
+  for line in script.split('\n') { answer = keeper.hear(line.bytes) }
   answer
 }
+
+// Teaches the words for 1 to 5 first.
+fn after(script: Str) -> Text { last_answer(roots + script) }
 
 test "she guesses as soon as she has a rule, and Enter accepts the guess" {
   expect after("han ka").ends_with("\nSheep 7. I say “han mi”. Right? (Enter, or correct me)\n")
@@ -98,6 +101,19 @@ test "she builds no name that would be respelled when it's typed back" {
   script = "1 = x\n2 = q\nhan x\n11 = x\u{301}\n12 = q\u{301}"
   expect after("{script}\n13").contains("I need a new word.")
   expect after("{script}\n12").starts_with("12 sheep: “q\u{301}”\n")
+}
+
+test "a pasted invisible character doesn't tell names apart, but a joiner does" {
+  twins = "ka\nka\u{200b}"
+  expect last_answer(twins).contains("Careful! “ka” is ambiguous: it could be 1 or 2.")
+
+  pasted = "{twins}\n\u{feff}12 = mi"
+  expect last_answer(pasted) == "A new word: 12 is “mi”.\n\nSheep 3. What do you call 3?\n"
+
+  joined = "{pasted}\nka\u{200c}mi"
+  expect last_answer(joined).contains("3 is “ka\u{200c}mi”")
+  expect last_answer("{joined}\nkami").contains("4 is “kami”")
+  expect not last_answer(each(joined, "{joined}\nkami")).contains("Careful!")
 }
 
 test "a slip can be taken back" {
