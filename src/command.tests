@@ -80,3 +80,47 @@ test "however a number is written, she takes it for that number or refuses it" (
     expect parse(each(digits, "{digits} = ka")) fails Mistake.not_a_flock
   }
 }
+
+table Invisible    | text: Str {
+  zero_width_space | "\u{200b}"
+  word_joiner      | "\u{2060}"
+  byte_order_mark  | "\u{feff}"
+  soft_hyphen      | "\u{ad}"
+}
+
+// A line is made of these, so that what's invisible may split a number, a command, a run of spaces
+// or a letter and its accent.
+table Piece | text: Str {
+  word      | "ka"
+  space     | " "
+  accent    | "\u{301}"
+  digit     | "1"
+  lesson    | "12 ="
+  slash     | "/"
+  read      | "/read "
+  undo      | "/undo"
+}
+
+fn outcome(line: Str) -> (Command?, Mistake?) {
+  order = parse(line) catch mistake { return (none, mistake) }
+  (order, none)
+}
+
+test "a line means the same with invisible characters anywhere in it" (
+  pieces: List<Piece>,
+  ending: Text?,
+  pasted: List<(u8, Invisible)>,
+) {
+  line = pieces.map(piece => piece.text).join("") + (ending else "")
+  var characters = line.chars.map(c => "{c}")
+  for (at, invisible) in pasted {
+    characters.insert(at % (characters.size + 1), invisible.text)
+  }
+
+  expect outcome(characters.join("")) == outcome(line)
+}
+
+test "joiners and variation selectors are spelling" {
+  word = "ka{each("\u{200c}", "\u{200d}", "\u{fe0e}", "\u{fe0f}", "\u{e0100}")}mi"
+  expect parse(word) == :answer(word)
+}
