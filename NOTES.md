@@ -14,8 +14,6 @@
   corrections to reach 500 in tens), counting toward the next ten (21 as "one of the third ten"), or
   a large shortfall that doesn't divide its unit (9 short of 20). Each needs a new kind of rule, or
   would have her find more rules by chance.
-- Should invisible characters tell names apart? They do now, so "ka" with a pasted zero-width space
-  looks like "ka" and gets no warning. Dropping them would respell Persian words and some emoji.
 
 ## What must always hold
 1. She says every number exactly as I last taught it, whatever her theory is.
@@ -26,6 +24,7 @@
 6. Nothing that I type ends the game by accident, and a slip can be taken back.
 7. After `/undo`, the game goes on as if I had never typed the slip, and she asks what she was
    asking then.
+8. A line with U+200B, U+2060, U+FEFF or U+00AD in it gets the same answer as the line without them.
 
 ## Other rules
 - A flock has from 1 to 9,223,372,036,854,775,807 sheep. There's no word for zero.

@@ -37,8 +37,12 @@ Here is part of a game, after `ka`, `mi`, `su`, `lo` and `han` for 1 to 5. Your 
 | `/grammar`, `/rhyme`, `/help` | see those |
 | `/quit` or the end of the input | finish, with the grammar and the rhyme |
 
-Nothing is saved. To come back to a language, keep your lines in a file, and run
-`cat FILE - | tmp/main`.
+## Limits
+- Nothing is saved. To come back to a language, keep your lines in a file, and run
+  `cat FILE - | tmp/main`.
+- She drops four invisible characters from every line: U+200B, U+2060, U+FEFF and U+00AD. Joiners
+  (U+200C and U+200D) and variation selectors are spelling, so they still tell names apart. Two
+  names that differ only in those may look the same, and get no warning.
 
 ## What's proved
 These hold for any words and rules, and for every call that returns. They begin once a line has
@@ -79,6 +83,7 @@ been understood as a command.
   that she remembers any clash that she saw in between.
 - How well she learns. The tests count in English, French, German, Japanese, Latin, Roman numerals,
   yan tan tethera and generated regular languages with bases from 3 to 12, some of which fall short.
-- That a name with accents is spelled the same when it's typed back.
+- That a name with accents is spelled the same when it's typed back, and that the four invisible
+  characters make no difference to a line.
 - The rhyme, her search ahead for clashes and gaps, and that no input crashes or hangs the program.
   Indexes, arithmetic and a few assumptions are checked at run time, and a failure ends the game.

@@ -58,7 +58,14 @@ pub fn parse(line: [u8]) -> Command {
 }
 
 // Words that look the same on the screen should be the same word.
-fn tidy(text: Str) -> Text { unicode.nfc(unicode.words(text).join(" ")) }
+fn tidy(text: Str) -> Text {
+  visible = Text.from_chars(text.chars.filter(c => not is_invisible(c)))
+  unicode.nfc(unicode.words(visible).join(" "))
+}
+
+// A zero-width space, a word joiner, a byte-order mark or a soft hyphen, which come with pasted
+// text. Other joiners and variation selectors are part of how a word is spelled.
+fn is_invisible(c: Char) -> Bool { c is '\u{200b}' | '\u{2060}' | '\u{feff}' | '\u{ad}' }
 
 fn parse_order(text: Str) -> Command {
   (verb, rest) = text.cut(' ')
