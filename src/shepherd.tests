@@ -116,6 +116,14 @@ test "a pasted invisible character doesn't tell names apart, but a joiner does" 
   expect not last_answer(each(joined, "{joined}\nkami")).contains("Careful!")
 }
 
+test "a name with a square bracket is refused, and her question stays" {
+  line = each("han [A] ka", "9 = lo]", "/read [B]")
+  refusal = "I use square brackets in my grammar, so a name can't have them.\n"
+  expect after(line) == "{refusal}\nSheep 6. What do you call 6?\n"
+  expect after("{fives}\n60\n{line}") == refusal + question_for_sixty
+  expect after("{line}\n/undo").starts_with("Very well, 5 is as it was.\n")
+}
+
 test "a slip can be taken back" {
   expect after("han ka\nyes").contains("/undo it")
   expect after("han ka\nyes\n/undo").ends_with("I say “han mi”. Right? (Enter, or correct me)\n")
