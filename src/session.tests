@@ -342,6 +342,54 @@ test "/undo leaves no trace of a slip" (
   }
 }
 
+// What her grammar writes for a rule's parts, and bits of that, among ordinary sounds.
+table Mark | text: Str {
+  ka       | "ka"
+  han      | " han "
+  big      | "[A]"
+  small    | "[B]"
+  five     | "[5]"
+  opening  | "["
+  closing  | "]"
+}
+
+type Marks = List<Mark> where 1 <= it.size <= 4
+type MarkedLessons = List<(Flock?, Marks)> where it.size <= 5
+
+// The line without the slots that a rule has for its parts, such as [A] or [5].
+fn without_slots(line: Str) -> Text {
+  (label, some(rest)) = line.trim().cut_text(". “") else return line
+  if label.to_int() is none { return line }
+
+  var text = rest.replace("[A]", "").replace("[B]", "")
+  for piece in rest.split('[') {
+    digits = piece.cut(']').0
+    if digits.replace(",", "").to_int() is not none { text = text.replace("[{digits}]", "") }
+  }
+
+  text
+}
+
+test "whatever is typed, the brackets in the grammar are hers" (
+  opening: Opening,
+  lessons: MarkedLessons,
+) {
+  var keeper = Game(opening).keeper
+  for (flock, marks) in lessons {
+    word = marks.map(mark => mark.text).join("")
+    line = if flock is some(chosen) { "{chosen.size} = {word}" } else { word }
+    _ = keeper.hear(line.bytes)
+  }
+
+  page = keeper.hear("/grammar".bytes)
+  expect page.lines().filter(line => without_slots(line).chars.any(c => c is '[' | ']')) == []
+
+  stranger = read_grammar(page)
+  for number in keeper.language.taught() {
+    expect stranger.name(number) == name_of(keeper.language, number)
+  }
+}
+
 test "no line but /quit ends the game" (opening: Opening, bytes: List<u8>, text: Text) {
   var keeper = Game(opening).keeper
   for line in [bytes, copy text.bytes] {
