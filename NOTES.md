@@ -25,11 +25,13 @@
 7. After `/undo`, the game goes on as if I had never typed the slip, and she asks what she was
    asking then.
 8. A line with U+200B, U+2060, U+FEFF or U+00AD in it gets the same answer as the line without them.
+9. In the written grammar, square brackets are always hers, and never part of a word of mine.
 
 ## Other rules
 - A flock has from 1 to 9,223,372,036,854,775,807 sheep. There's no word for zero.
 - Capitals, hyphens and spaces all tell names apart. Runs of spaces and the two ways of typing an
-  accent don't. A name can't have control characters, or begin with an accent that has no letter.
+  accent don't. A name can't have control characters or square brackets, or begin with an accent
+  that has no letter.
 - No rule puts an accent or another mark on a part's last letter, so such words are learned singly.
 - A line that looks like a number or begins with `/` is never a name, unless it follows `12 =`.
   Anything else is one, even "yes", though she then points out `/undo`. She reads a number as 1000
@@ -54,9 +56,8 @@
 - She doesn't know place value, so "one two" for 12 is learned one row of ten at a time.
 - She asks for a word if a name would be built more than 200 levels deep, as happens when rules go
   round in a circle. The grammar doesn't mention that limit.
-- In the grammar, `[A]` and `[B]` stand for a rule's parts. A word that has those very characters
-  isn't told apart from them. `[5]` stands for the name of 5 if she has none, or in a dropped rule
-  if that name has just changed.
+- In the grammar, `[A]` and `[B]` stand for a rule's parts. `[5]` stands for the name of 5 if she
+  has none, or in a dropped rule if that name has just changed.
 - She doesn't repeat a warning in a turn. A complaint of a clash counts as one only if no third
   number has the name. A warning about an offer is about the language with that offer accepted.
 - If a name has over a thousand partial readings, she says that she has lost count, and lists none.

@@ -43,6 +43,7 @@ Here is part of a game, after `ka`, `mi`, `su`, `lo` and `han` for 1 to 5. Your 
 - She drops four invisible characters from every line: U+200B, U+2060, U+FEFF and U+00AD. Joiners
   (U+200C and U+200D) and variation selectors are spelling, so they still tell names apart. Two
   names that differ only in those may look the same, and get no warning.
+- A name can't have `[` or `]`, which she uses in her grammar.
 
 ## What's proved
 These hold for any words and rules, and for every call that returns. They begin once a line has
@@ -78,6 +79,8 @@ been understood as a command.
   and `/quit`, and check each reply's names and warnings by counting through about 200 numbers.
 - The printed grammar. A reader that has only her text has to rebuild every lesson, name other
   numbers as she does, and be stuck where she is. It's tried on real and generated languages.
+  That its square brackets are all hers is tested too, and each word is checked for them as it's
+  taken in.
 - That she keeps to an accepted offer to pile up words, and that after `/undo` she asks her question
   in the same words, and goes on to learn and answer just as she would have. The one difference is
   that she remembers any clash that she saw in between.

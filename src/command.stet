@@ -1,6 +1,6 @@
 // Makes sense of one line that the inventor typed.
 import unicode
-import ./theory/grammar { Word }
+import ./theory/grammar { Word, has_bracket }
 import ./theory/rule { Number, clings, largest }
 
 pub type Command =
@@ -18,13 +18,14 @@ pub type Command =
   | help
   | quit
 
-pub type Mistake = unreadable | not_a_flock | no_words | loose_accent | unknown_command
+pub type Mistake = unreadable | not_a_flock | no_words | loose_accent | bracket | unknown_command
 
 pub table explain(mistake: Mistake) -> Text {
   :unreadable      => "I can't pronounce that. Please use plain text, with no control characters."
   :not_a_flock     => "I need a flock size there, in plain digits, from 1 to {largest.with_commas()}."
   :no_words        => "I need some words there."
   :loose_accent    => "I can't pronounce an accent that has no letter before it."
+  :bracket         => "I use square brackets in my grammar, so a name can't have them."
   :unknown_command => "I don't know that command. /help lists them."
 }
 
@@ -101,6 +102,7 @@ fn parse_number(text: Str) -> Number {
 }
 
 fn parse_word(text: Str) -> Word {
+  if has_bracket(text) { fail Mistake.bracket }
   if clings(text) { fail Mistake.loose_accent }
   Word.of(text) else fail Mistake.no_words
 }

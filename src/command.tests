@@ -14,7 +14,7 @@ test "spaces and accents are tidied, and capitals are kept" {
   expect parse("fu\u{308}nf") == :answer("fünf")
 }
 
-test "any text can be a name" {
+test "almost any text can be a name" {
   expect parse("a = b") == :answer("a = b")
   expect parse("2 = 10") == :teach(2, "10")
   expect parse("2 = 1 0") == :teach(2, "1 0")

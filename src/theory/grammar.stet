@@ -8,7 +8,10 @@ import ./rule { Number, Parts, Rule }
 // this depth. The largest number needs about 130 levels in a language that counts by twos.
 pub const max_levels = 200
 
-pub type Word = Text where it.size > 0
+pub type Word = Text where it.size > 0 and not has_bracket(it)
+
+// Square brackets are kept for the parts of a rule, as in “[A] [B]”.
+pub fn has_bracket(text: Str) -> Bool { text.has('[') or text.has(']') }
 
 // The first rule that covers a number is the one that builds it.
 pub type Grammar { internal words: Map<Number, Word> = Map(), pub rules: List<Rule> = [] }
