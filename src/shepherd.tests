@@ -96,6 +96,16 @@ test "she reads a name back" {
   expect after("ka\n/read ka").starts_with("“ka” is ambiguous: it could be 1 or 6.\n")
 }
 
+test "when she gives up on a /read, she doesn't call the text ambiguous" {
+  muddled = "ka han\n20 = lo han\n25\n"
+  text = "ka ".repeat(6) + "han ".repeat(12) + "zzz"
+  expect after("{muddled}\n/read {text}")
+    .starts_with("Careful! I lose count reading “{text}”. It may name several numbers, or none.\n")
+
+  expect after("{muddled}\n/read mi han")
+    .starts_with("“mi han” is ambiguous: it could be 7 or 10.\n")
+}
+
 test "she builds no name that would be respelled when it's typed back" {
   // X and q have no accented forms, but “su” and this accent would be read as “sú”.
   script = "1 = x\n2 = q\nhan x\n11 = x\u{301}\n12 = q\u{301}"
