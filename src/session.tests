@@ -273,11 +273,14 @@ fn Game.count(edit self) {
   }
 }
 
-// She gives only numbers that have the name, and misses none that counting finds.
+// She gives only numbers that have the name, and misses none that counting finds. She calls the
+// text ambiguous only if she gives two, and if she gives up, she says nothing certain of it.
 fn Game.read(edit self, word: Str) {
   @look("/read {word}")
   (line, _) = @reply.cut('\n')
-  if line.ends_with("I lose count.") { return }
+  if line == "Careful! I lose count reading “{word}”. It may name several numbers, or none." {
+    return
+  }
 
   given = numbers_in(line.cut_last_text("”").1 else panic("she repeats the name"))
   for number in given { expect @name(number) == word }
@@ -292,6 +295,21 @@ test "she keeps every lesson, and owns up to every clash" (opening: Opening, mov
   var game = Game(opening)
   for move in moves { game.play(move) }
   for number, _ in copy game.taught { game.say(number) }
+}
+
+type Repeats = Int where 0 <= it <= 16
+
+// In this language, a run of small numbers and then of fives can be grouped in a great many ways.
+test "what she says of a long text is true, even if it's nonsense" (
+  smalls: Repeats,
+  fives: Repeats,
+  opening: Sound?,
+  ending: Sound?,
+) {
+  var game = Game(:muddled)
+  text =
+    "{opening?.text else ""}{"ka".repeat(smalls)}{"han".repeat(fives + 1)}{ending?.text else ""}"
+  game.read(text.trim())
 }
 
 // In this language 7 and 10 share a name, and so do many others.
