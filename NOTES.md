@@ -61,6 +61,8 @@
 - She doesn't repeat a warning in a turn. A complaint of a clash counts as one only if no third
   number has the name. A warning about an offer is about the language with that offer accepted.
 - If a name has over a thousand partial readings, she says that she has lost count, and lists none.
+  She calls it ambiguous if she said it herself. Of a text given to `/read`, she says that it may
+  name several numbers, or none.
 - Unasked, she looks for clashes among the taught numbers, the first thousand, the next thousand
   and those that have clashed before, and complains of the first. The grammar ends with that clash.
   What it says of the next word that she'll need comes from a search too, not from a proof.

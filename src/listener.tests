@@ -14,6 +14,11 @@ data Admission { name: Text, numbers: List<Int>, is_complete: Bool, has_lost_cou
 
 fn admissions(reply: Str) -> List<Admission> {
   reply.lines().filter_map(line => {
+    if line.strip_prefix("Careful! I lose count reading “") is some(text) {
+      name = text.cut_last_text("”").0
+      return Admission { name, numbers: [], is_complete: false, has_lost_count: true }
+    }
+
     (name, some(rest)) = (try line.cut_text("“").1).cut_text("” is ") else return none
     if not rest.starts_with("ambiguous") and not rest.starts_with("both") { return none }
 

@@ -1,6 +1,6 @@
 // The conversation: she asks about one number at a time, and answers each line.
 import ./command { Command }
-import ./theory/doubt { alternatives, tangled }
+import ./theory/doubt { alternatives }
 import ./theory/grammar { Checkpoint, Grammar, Word, is_same, keeps_others, leads_back, lesson }
 import ./theory/learning
 import ./theory/outlook { Clash, persists }
@@ -251,7 +251,9 @@ fn Shepherd.find_clash(edit self) -> Clash? {
 
 fn Shepherd.read(self, edit speech: Speech, word: Word) {
   found = reading.readings(@language, word) catch reading.Tangled {} {
-    return speech.say(tangled(word))
+    return speech.say(
+      "Careful! I lose count reading “{word}”. It may name several numbers, or none."
+    )
   }
 
   speech.say(match found {

@@ -79,7 +79,9 @@ pub spec fn series(numbers: [Number]) -> [u8] {
 pub fn Doubt.warning(self) -> Text {
   claim result.bytes == warning_line(self)
 
-  numbers = @numbers else return tangled(@name)
+  numbers =
+    @numbers else return "Careful! “{@name}” is ambiguous in so many places that I lose count."
+
   "Careful! “{@name}” is ambiguous: it could be {alternatives(numbers)}."
 }
 
@@ -88,10 +90,6 @@ pub fn complaint(name: Str, first: Number, second: Number) -> Text {
 
   "I counted ahead and found trouble: “{name}” is both {first.with_commas()}"
     + " and {second.with_commas()}. That's how sheep get lost!"
-}
-
-pub fn tangled(name: Str) -> Text {
-  "Careful! “{name}” is ambiguous in so many places that I lose count."
 }
 
 // As in "7, 10 or 26". A long list is cut short.
