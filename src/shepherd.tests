@@ -32,6 +32,12 @@ test "she says a large number once she has been given the words for it" {
   expect after("{script}\ngro\nbel").contains("\n1,000 sheep: “bel su han gro”\n")
 }
 
+test "she asks for the small part of a sum, if that's all that she lacks" {
+  script = "{fives}\n/forget 3\n13"
+  expect after(script) == "\nTo say 13, I need a new word. What do you call 3?\n"
+  expect after("{script}\nsu").contains("\n13 sheep: “mi han su”\n")
+}
+
 test "piling up a unit lets her say any number" {
   expect after("han ka\n10 = mi han\n1001\n").contains("\n1,001 sheep: “han su han han han ka”\n")
 }

@@ -38,8 +38,21 @@ pub fn word_needed(language: Grammar, number: Number) -> Number? {
   lacking
 }
 
+// The rule that builds the number says the name of this part.
+spec fn is_spoken_in(language: Grammar, number: Number, part: Number) -> Bool {
+  step = language.step(number) else return false
+  wording = language.rules[step.rule].wording
+  part == step.parts.get(wording.first)
+    or wording.between is not none and part == step.parts.get(wording.first.other())
+}
+
 fn nameless_part(language: Grammar, number: Number) -> Number? {
   claim if result is some(part) { language.name(part) is none }
+
+  // She overlooks no part that she would have to say.
+  claim every part: Number {
+    if is_spoken_in(language, number, part) and language.name(part) is none { result is not none }
+  }
 
   parts = (try language.step(number)).parts
   if language.name(parts.small) is none { return parts.small }

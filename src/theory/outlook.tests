@@ -1,9 +1,24 @@
+import ./rule { Role }
 import ./samples { fives, one_short_of_five, products_of_five, sums_of_five }
 
 test "she asks for the part that she lacks" {
   language = fives([sums_of_five(:big), one_short_of_five()])
   expect word_needed(language, 8) is none
   expect word_needed(language, each(9, 10, 12)) == 10
+}
+
+type Root = Int where 1 <= it <= 5
+type Small = Int where 1 <= it <= 1000
+
+test "if one lost word keeps her from saying a number, she asks for that word" (
+  sums: Role,
+  products: Role,
+  lost: Root,
+  number: Small,
+) {
+  var language = fives([sums_of_five(sums), products_of_five(products, largest)])
+  _ = language.words.swap_remove(lost)
+  expect word_needed(language, number) == if language.can_name(number) { none } else { lost }
 }
 
 test "for a large flock, she asks for the next unit" {
