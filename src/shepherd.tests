@@ -38,6 +38,13 @@ test "she asks for the small part of a sum, if that's all that she lacks" {
   expect after("{script}\nsu").contains("\n13 sheep: “mi han su”\n")
 }
 
+test "she doesn't ask for a part that her rule never says" {
+  // Her rule is that “sub[A]” is A − 1, so she needs no word for 1.
+  script = "10 = dek\n9 = subdek\n20 = vin\n19 = subvin\n29"
+  expect last_answer(script) == "\nTo say 29, I need a new word. What do you call 30?\n"
+  expect last_answer("{script}\ntren").contains("\n29 sheep: “subtren”\n")
+}
+
 test "piling up a unit lets her say any number" {
   expect after("han ka\n10 = mi han\n1001\n").contains("\n1,001 sheep: “han su han han han ka”\n")
 }
