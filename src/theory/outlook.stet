@@ -47,9 +47,11 @@ spec fn is_spoken_in(language: Grammar, number: Number, part: Number) -> Bool {
 }
 
 fn nameless_part(language: Grammar, number: Number) -> Number? {
-  claim if result is some(part) { language.name(part) is none }
+  // She lacks just the parts that she would have to say, and overlooks none of them.
+  claim if result is some(part) {
+    is_spoken_in(language, number, part) and language.name(part) is none
+  }
 
-  // She overlooks no part that she would have to say.
   claim every part: Number {
     if is_spoken_in(language, number, part) and language.name(part) is none { result is not none }
   }

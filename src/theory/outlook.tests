@@ -10,15 +10,29 @@ test "she asks for the part that she lacks" {
 type Root = Int where 1 <= it <= 5
 type Small = Int where 1 <= it <= 1000
 
-test "if one lost word keeps her from saying a number, she asks for that word" (
+fn without(language: Grammar, lost: [Root]) -> Grammar {
+  Grammar {
+    ..language,
+    words: language.words.filter((number, _) => not lost.any(root => root == number)),
+  }
+}
+
+test "if lost words keep her from saying a number, she asks for one that she can't do without" (
   sums: Role,
   products: Role,
-  lost: Root,
+  falls_short: Bool,
+  lost: List<Root>,
   number: Small,
 ) {
-  var language = fives([sums_of_five(sums), products_of_five(products, largest)])
-  _ = language.words.swap_remove(lost)
-  expect word_needed(language, number) == if language.can_name(number) { none } else { lost }
+  var whole = fives([sums_of_five(sums), products_of_five(products, largest)])
+  if falls_short {
+    whole = without(whole, [4])
+    whole.add_rule(one_short_of_five())
+  }
+
+  needed = word_needed(without(whole, lost), number)
+  vital = lost.filter(root => not without(whole, [root]).can_name(number))
+  expect if needed is some(asked) { vital.any(root => root == asked) } else { vital.is_empty() }
 }
 
 test "for a large flock, she asks for the next unit" {
