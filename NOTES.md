@@ -53,6 +53,7 @@
   explained by taking every shortfall from the whole number, as in 110 − 1.
 - A multiple of a unit that she multiplies is never said as a sum or a shortfall of a smaller unit,
   unless shortfalls are taken from the whole number.
+- She doesn't ask for a part that her rule leaves unspoken, such as the 1 in “sub[A]” for A − 1.
 - She doesn't know place value, so "one two" for 12 is learned one row of ten at a time.
 - She asks for a word if a name would be built more than 200 levels deep, as happens when rules go
   round in a circle. The grammar doesn't mention that limit.

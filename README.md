@@ -58,8 +58,8 @@ been understood as a command.
 - A number that has a taught word is always named by it. Any other name is what the first rule that
   fits builds from the names of its parts, which really do add, multiply or subtract to the number.
 - She finds a word to ask for exactly when she can't name a number, and it's never one she has.
-  Her search for it overlooks no spoken part that has no name. That it ends at the very word that
-  she lacks, and that she then asks for it, are only tested.
+  Each step of her search goes to a spoken part that has no name, if there is one. That it ends at
+  the very word that she lacks, and that she then asks for it, are only tested.
 
 **Ambiguity**
 - Reading a name back finds every number that has that name, and no other. She gives up only if

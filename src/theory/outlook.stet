@@ -56,9 +56,11 @@ fn nameless_part(language: Grammar, number: Number) -> Number? {
     if is_spoken_in(language, number, part) and language.name(part) is none { result is not none }
   }
 
-  parts = (try language.step(number)).parts
-  if language.name(parts.small) is none { return parts.small }
-  if language.name(parts.big) is none { parts.big } else { none }
+  step = try language.step(number)
+  parts = step.parts
+  wording = language.rules[step.rule].wording
+  if wording.speaks(:small) and language.name(parts.small) is none { return parts.small }
+  if wording.speaks(:big) and language.name(parts.big) is none { parts.big } else { none }
 }
 
 // The first multiple of its unit that a rule for products doesn't reach.

@@ -86,6 +86,7 @@ pub fn Operation.split(self, number: Number, unit: Number) -> Parts? {
 pub data Wording { before: Text = "", first: Role, between: Text? = none, after: Text = "" }
 
 pub fn Wording.speaks_both(self) -> Bool { @between is not none }
+pub fn Wording.speaks(self, role: Role) -> Bool { role == @first or @speaks_both() }
 
 // How much of a name is the wording's own text.
 pub fn Wording.filler_size(self) -> Int { @fill("", "").size }
