@@ -71,8 +71,10 @@ been understood as a command.
   is printed whole. The warning gives the name and all its numbers, or five and a count if there
   are more than six, or says that she gave up. A name that's not shared gets no warning, unless she
   gave up reading it.
-- A clash that she finds by counting ahead is real, and she goes on finding one until all those
-  that she has found are mended. That she finds one in the first place is only tested.
+- When she looks for clashes after a change, she finds one if any two share a name among the taught
+  numbers, the first thousand and the thousand from the gate on. A clash that she finds is real,
+  and she goes on finding one until all those that she has found are mended. That she looks after
+  each surprise and for the grammar, and complains of the first clash, is only tested.
 
 ## What's only tested
 - That each line is understood, that each name is printed intact beside the right number, and what
@@ -89,5 +91,5 @@ been understood as a command.
   yan tan tethera and generated regular languages with bases from 3 to 12, some of which fall short.
 - That a name with accents is spelled the same when it's typed back, and that the four invisible
   characters make no difference to a line.
-- The rhyme, her search ahead for clashes and gaps, and that no input crashes or hangs the program.
+- The rhyme, her search ahead for gaps, and that no input crashes or hangs the program.
   Indexes, arithmetic and a few assumptions are checked at run time, and a failure ends the game.

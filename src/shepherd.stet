@@ -3,7 +3,7 @@ import ./command { Command }
 import ./theory/doubt { alternatives }
 import ./theory/grammar { Checkpoint, Grammar, Word, is_same, keeps_others, leads_back, lesson }
 import ./theory/learning
-import ./theory/outlook { Clash, persists }
+import ./theory/outlook { Clash, looks_clear, persists }
 import ./reaction
 import ./theory/reading
 import ./rhyme
@@ -231,6 +231,9 @@ fn Shepherd.undo(edit self, edit speech: Speech) {
 fn Shepherd.look_ahead(edit self, edit speech: Speech) {
   // She stops complaining only once every clash that she has found is mended.
   claim if @complaint is none { @clashes.all(earlier => not persists(earlier, @language)) }
+
+  // She's content only if there's no clash in sight of the gate.
+  claim if @complaint is none { looks_clear(@language, @gate) }
 
   clash = @find_clash()
   if clash == @complaint { return }

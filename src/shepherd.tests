@@ -73,6 +73,12 @@ test "she complains of a clash ahead, once, and notices when it's mended" {
   expect after("{clash}\n20 = lo-han").contains("I can't see any clash ahead now.")
 }
 
+test "she looks for clashes among the taught numbers, however far from the gate" {
+  expect after("han ka\n5001 = lo han\n10 = mi han").contains(
+    "I counted ahead and found trouble: “lo han” is both 20 and 5,001. That's how sheep get lost!"
+  )
+}
+
 test "a clash isn't forgotten when the gate moves away from it" {
   clash = "han ka\n10 = mi han\n/gate 1000\nbel\n8000 = bel han su"
   trouble = "“bel mi” is both 1,002 and 2,000."

@@ -8,11 +8,31 @@ const horizon = 1000
 // Two numbers that have the same name.
 pub type Clash { internal name: Text, internal first: Number, internal second: Number }
 
+spec fn sound_alike(language: Grammar, a: Number, b: Number) -> Bool {
+  a != b
+    and spoken(language, a, max_levels) is some(name)
+    and spoken(language, b, max_levels) == name
+}
+
 // The two numbers still sound the same, whatever their name is now.
 pub spec fn persists(clash: Clash, language: Grammar) -> Bool {
-  clash.first != clash.second
-    and spoken(language, clash.first, max_levels) is some(name)
-    and spoken(language, clash.second, max_levels) == name
+  sound_alike(language, clash.first, clash.second)
+}
+
+// The number was taught, or is among the first thousand or the thousand from `next` on.
+spec fn is_in_sight(language: Grammar, next: Number, number: Number) -> Bool {
+  language.words.has(number) or number <= 1000 or next <= number < next + 1000
+}
+
+// No two numbers that are in sight have the same name.
+pub spec fn looks_clear(language: Grammar, next: Number) -> Bool {
+  every a: Number {
+    every b: Number {
+      if is_in_sight(language, next, a) and is_in_sight(language, next, b) {
+        not sound_alike(language, a, b)
+      }
+    }
+  }
 }
 
 // Returns the number whose word she should ask for in order to say this one, or none if she can
@@ -104,6 +124,9 @@ pub fn first_clash(language: Grammar, next: Number, known: [Clash] = []) -> Clas
       and is_called(language, clash.second, clash.name)
   }
 
+  // She overlooks no clash that's in sight.
+  claim if result is none { looks_clear(language, next) }
+
   // She finds none only if every clash that she knew of is mended.
   claim if result is none { known.all(clash => not persists(clash, language)) }
 
@@ -111,6 +134,9 @@ pub fn first_clash(language: Grammar, next: Number, known: [Clash] = []) -> Clas
   numbers += known.map(clash => clash.first) + known.map(clash => clash.second)
   numbers.sort()
   numbers.dedup()
+  prove every number: Number {
+    if is_in_sight(language, next, number) { numbers.has(number) }
+  }
 
   var owners = Map<Text, Number>()
   for at, number in numbers {
@@ -127,6 +153,10 @@ pub fn first_clash(language: Grammar, next: Number, known: [Clash] = []) -> Clas
     owners[name] = number
   }
 
+  prove every a in numbers {
+    every b in numbers { not sound_alike(language, a, b) }
+  }
+
   prove every clash in known { not persists(clash, language) } by {
     prove numbers.has(clash.first) and numbers.has(clash.second)
   }
@@ -135,5 +165,11 @@ pub fn first_clash(language: Grammar, next: Number, known: [Clash] = []) -> Clas
 }
 
 fn count_from(first: Number) -> List<Number> {
+  claim every number: Number {
+    if first <= number < first + horizon { result.has(number) }
+  } by {
+    prove if first <= number < first + horizon { result[number - first] == number }
+  }
+
   List.filled_by(min(horizon, largest - first + 1), offset => Number(first + offset))
 }
