@@ -5,22 +5,15 @@
   read so, but she could then say that she sees no clash while one that she complained of is still
   there. So she keeps an eye on those numbers. All that this changes is which real clash she
   complains of, and when.
-- The spec says both that she can say any flock size in the end, and that she asks for a new word
-  when her rules can't build a number. Here she asks when a multiplier would reach its own unit
-  (five fives), and offers to pile up the old word. Once that's accepted, nothing is out of reach
-  in a language whose rules name every number below that one.
-- The spec doesn't ask for a language to be kept between runs, so nothing is saved.
-- Should rule 5 cover more kinds of regular language? She never masters place value (about 60
-  corrections to reach 500 in tens), counting toward the next ten (21 as "one of the third ten"), or
-  a large shortfall that doesn't divide its unit (9 short of 20). Each needs a new kind of rule, or
-  would have her find more rules by chance.
 
 ## What must always hold
 1. She says every number exactly as I last taught it, whatever her theory is.
 2. A number that she says reads back as that number alone, or she tells me what else it could be.
 3. She never makes up a word. If her rules can't build a number, she asks for the word she lacks.
 4. The grammar that she writes is enough to rebuild every word that I taught.
-5. If my language is regular, she soon guesses it, and then needs no more corrections.
+5. If my language is regular, she soon guesses it, and then needs no more corrections. A regular
+   language is one that's built by the adding, multiplying, repeating and falling short that she
+   knows.
 6. Nothing that I type ends the game by accident, and a slip can be taken back.
 7. After `/undo`, the game goes on as if I had never typed the slip, and she asks what she was
    asking then.
@@ -46,6 +39,9 @@
   unspoken, as ten is in "fourteen", or if the rule is to cover only some of the cases.
 - A fresh word for a round number, above the regular ones, is taken for a new unit. On a hunch, she
   adds to it and multiplies it as she does the unit below.
+- She asks for a word when a multiplier would reach its own unit (five fives), and offers to pile up
+  the old word. Once that's accepted, nothing is out of reach in a language whose rules name every
+  number below that one.
 - A shortfall is at most half of its unit, and either divides the unit or is at most five.
 - She repeats a unit, as in XXX, about twice as often as she has heard it repeated, and then asks for
   a word. A language that never multiplies can't name every flock.
@@ -54,9 +50,6 @@
 - A multiple of a unit that she multiplies is never said as a sum or a shortfall of a smaller unit,
   unless shortfalls are taken from the whole number.
 - She doesn't ask for a part that her rule leaves unspoken, such as the 1 in “sub[A]” for A − 1.
-- She doesn't know place value, so "one two" for 12 is learned one row of ten at a time.
-- She asks for a word if a name would be built more than 200 levels deep, as happens when rules go
-  round in a circle. The grammar doesn't mention that limit.
 - In the grammar, `[A]` and `[B]` stand for a rule's parts. `[5]` stands for the name of 5 if she
   has none, or in a dropped rule if that name has just changed.
 - She doesn't repeat a warning in a turn. A complaint of a clash counts as one only if no third

@@ -38,6 +38,13 @@ Here is part of a game, after `ka`, `mi`, `su`, `lo` and `han` for 1 to 5. Your 
 | `/quit` or the end of the input | finish, with the grammar and the rhyme |
 
 ## Limits
+- She masters languages that are built by adding, multiplying, repeating and falling short. She
+  doesn't master place value (12 as "one two"), counting toward the next ten (21 as "one of the
+  third ten"), or a shortfall such as 9 from 20. She keeps those words, but goes on needing
+  corrections.
+- She builds a name at most 200 levels deep, where each level is a rule that's used for a part of
+  another. Beyond that, as in a long tally or when rules go round in a circle, she asks for a word.
+  The grammar that she writes doesn't mention that limit.
 - Nothing is saved. To come back to a language, keep your lines in a file, and run
   `cat FILE - | tmp/main`.
 - She drops four invisible characters from every line: U+200B, U+2060, U+FEFF and U+00AD. Joiners
@@ -58,8 +65,8 @@ been understood as a command.
 - A number that has a taught word is always named by it. Any other name is what the first rule that
   fits builds from the names of its parts, which really do add, multiply or subtract to the number.
 - She finds a word to ask for exactly when she can't name a number, and it's never one she has.
-  Each step of her search goes to a spoken part that has no name, if there is one. That it ends at
-  the very word that she lacks, and that she then asks for it, are only tested.
+  When she looks in a number for a part that she lacks, she finds a spoken part that has no name,
+  if there is one. That she ends at the very word that she lacks, and asks for it, is only tested.
 
 **Ambiguity**
 - Reading a name back finds every number that has that name, and no other. She gives up only if
