@@ -31,3 +31,19 @@ expect_text "So 2,011 is “zork”, which isn't what my rules give."
 long=$(awk 'BEGIN { for (i = 0; i < 50000; i++) printf "ba" }')
 printf '%s\n' ka "$long" "$long ka" | "$PROGRAM" > out
 expect_text 'I think you count by twos.'
+
+# Pasted with an invisible character after every syllable, it's the same word.
+pasted=$(printf '%s' "$long" | sed "s/ba/ba$(printf '\342\200\213')/g")
+printf '%s\n' "$long" "$pasted" | "$PROGRAM" > out
+expect_text 'is ambiguous: it could be 1 or 2.'
+
+# Two thousand lessons are given on the way to the largest flock, and all are taken back.
+{
+  fives
+  echo 9223372036854775807
+  awk 'BEGIN { for (i = 0; i < 2000; i++) print "6 = han ka" }'
+  echo gro
+  awk 'BEGIN { for (i = 0; i <= 2000; i++) print "/undo" }'
+  echo
+} | "$PROGRAM" > out
+expect_text '9,223,372,036,854,775,807 sheep: “'
