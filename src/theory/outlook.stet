@@ -153,6 +153,7 @@ pub fn first_clash(language: Grammar, next: Number, known: [Clash] = []) -> Clas
     owners[name] = number
   }
 
+  // Each name had one owner, and these numbers include those in sight and those of known clashes.
   prove every a in numbers {
     every b in numbers { not sound_alike(language, a, b) }
   }
