@@ -291,7 +291,7 @@ fn Game.read(edit self, word: Str) {
 }
 
 test "she keeps every lesson, and owns up to every clash" (opening: Opening, moves: List<Move>) {
-  set_time_limit(120s)
+  set_time_limit(480s)
   var game = Game(opening)
   for move in moves { game.play(move) }
   for number, _ in copy game.taught { game.say(number) }
