@@ -1,10 +1,7 @@
 # Notes
 
 ## Open questions
-- Should `/undo` also make her forget the clashes that she has seen since the slip? Rule 7 could be
-  read so, but she could then say that she sees no clash while one that she complained of is still
-  there. So she keeps an eye on those numbers. All that this changes is which real clash she
-  complains of, and when.
+None.
 
 ## What must always hold
 1. She says every number exactly as I last taught it, whatever her theory is.
@@ -16,9 +13,14 @@
    knows.
 6. Nothing that I type ends the game by accident, and a slip can be taken back.
 7. After `/undo`, the game goes on as if I had never typed the slip, and she asks what she was
-   asking then.
+   asking then. She needn't forget a clash that she has seen.
 8. A line with U+200B, U+2060, U+FEFF or U+00AD in it gets the same answer as the line without them.
 9. In the written grammar, square brackets are always hers, and never part of a word of mine.
+10. When I reopen a notebook that I haven't edited, she names every number just as she did when I
+    left.
+11. Even if she's killed or the disk is full, my notebook is whole: as it was before the last
+    change, or after it.
+12. She never writes over a word or a note of mine that she hasn't read.
 
 ## Other rules
 - A flock has from 1 to 9,223,372,036,854,775,807 sheep. There's no word for zero.
@@ -30,8 +32,8 @@
   Anything else is one, even "yes", though she then points out `/undo`. She reads a number as 1000
   or 1,000, and refuses 1 000 or the digits of another script.
 - Each number has one name, and the latest lesson wins. Two numbers may be given the same name.
-- Any command but `/help` and `/undo` drops her question about a number that she was asked to say.
-  With nothing to undo, her question stays.
+- Any command but `/help`, `/save` and `/undo` drops her question about a number that she was asked
+  to say. With nothing to undo, her question stays.
 - A guess becomes a lesson only when it's accepted. `/count` and `/say` teach her nothing.
 - She keeps her theory while it foresees each lesson, and otherwise starts again from all the words,
   whatever order they came in. Accepting an offer to pile up words changes just that one rule.
@@ -61,3 +63,19 @@
   and those that have clashed before, and complains of the first. The grammar ends with that clash.
   What it says of the next word that she'll need comes from a search too, not from a proof.
 - The rhyme counts from 1 to 20, or until her first gap, and needs at least 4.
+
+## Other rules for notebooks
+- Every lesson and `/gate` is a change to write down, even one that she already had. A `/forget` or
+  an `/undo` that finds nothing to take back isn't. A notebook is behind from a change until a write
+  succeeds, even if that change is undone.
+- She writes numbers without commas, and keeps no blank lines, byte-order mark or Windows line ends.
+- A note or a line of hers has `#` or `@` as its first visible character, with no space before it.
+  A line of any kind that isn't UTF-8 stops her.
+- A word line that's only respelled, as with `1,000` for `1000` or more spaces, isn't a changed
+  word. An `@` line that she didn't write counts as a change to hers, and goes at her next write.
+- A file that's there is a notebook even if it's empty, and she then remembers 0 words.
+- A notebook that's removed during a game, or that turns up after she found none, has been changed.
+  One that's put back byte for byte hasn't.
+- The clashes that she has seen aren't in the notebook. She looks afresh when she comes back.
+- `/save` takes the rest of the line as a path, which may be in any folder that exists. Only the
+  spaces around it and the four invisible characters are dropped. My notes go to the new file too.
