@@ -59,10 +59,9 @@ pub fn parse(line: [u8]) -> Command {
 }
 
 // Words that look the same on the screen should be the same word.
-fn tidy(text: Str) -> Text {
-  visible = Text.from_chars(text.chars.filter(c => not is_invisible(c)))
-  unicode.nfc(unicode.words(visible).join(" "))
-}
+fn tidy(text: Str) -> Text { unicode.nfc(unicode.words(visible(text)).join(" ")) }
+
+pub fn visible(text: Str) -> Text { Text.from_chars(text.chars.filter(c => not is_invisible(c))) }
 
 // A zero-width space, a word joiner, a byte-order mark or a soft hyphen, which come with pasted
 // text. Other joiners and variation selectors are part of how a word is spelled.

@@ -51,7 +51,7 @@ type Shortfalls = from_part | from_whole
 
 // Each way to fall short spoils the words of the other, so she can't get from one to the other a
 // rule at a time. She works out both theories, and keeps the one that leaves less to remember.
-fn rules_for(words: Map<Number, Word>) -> List<Rule> {
+internal fn rules_for(words: Map<Number, Word>) -> List<Rule> {
   usual = theory_for(words, :from_part)
   if not usual.rules.any(each => each.operation is :minus) { return usual.rules }
 
