@@ -1,4 +1,5 @@
 // One rule of a counting system: how it splits a number in two, and how it words the parts.
+import json { Json }
 import unicode
 
 // The size of a flock.
@@ -117,6 +118,9 @@ pub data Rule {
 }
   where wording.between is not none
     or if wording.first is :big { smalls.is_single() } else { bigs.is_single() }
+
+// A notebook has her rules in this form.
+pub Rule is Json { is_saved = true }
 
 pub fn Rule.range(self, role: Role) -> Range {
   if role is :big { @bigs } else { @smalls }
