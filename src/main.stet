@@ -1,14 +1,18 @@
 // Passes each line of standard input to the shepherd, and prints what she says.
 import cli
 import io
+import system { unquoted_line }
+import ./theory/page { BadLine }
 import ./shepherd { Shepherd }
 
 // Invent number words, and a shepherd will work out your system. Type /help once she greets you.
-data Options {}
+data Options {
+  notebook: cli.File?,  // the file that she keeps your language in
+}
 
-Options is cli.Cli
+Options is cli.Cli { notebook as "NOTEBOOK" }
 
-fn converse() {
+fn converse(edit keeper: Shepherd) {
   // Each answer is printed whole, and nothing else is.
   claim after Shepherd.hear returned answer { io.write_stdout(answer.bytes) called }
   claim before io.write_stdout(printed) {
@@ -18,7 +22,7 @@ fn converse() {
 
   claim never uses Stdout except [io.write_stdout]
 
-  var keeper = Shepherd(), input = io.stdin()
+  var input = io.stdin()
   io.write_stdout(keeper.greet())
   while not keeper.has_left {
     line = input.read_line() else copy "/quit".bytes
@@ -27,7 +31,19 @@ fn converse() {
 }
 
 fn main() -> u8 {
-  _ = cli.read<Options>("sheep") catch e { return cli.report(e) }
-  converse() catch e { return io.report(1, "sheep: {e}") }
+  options = cli.read<Options>("sheep") catch e { return cli.report(e) }
+  var keeper = Shepherd()
+  if options.notebook is some(file) {
+    keeper = Shepherd.with_notebook(file.path()) catch e {
+      problem = match e {
+        BadLine(bad) => "{file.text()}, line {bad.line}: {bad.reason}"
+        io.Error(failure) => failure.unquoted()
+      }
+
+      return io.report(1, "sheep: {unquoted_line(problem)}")
+    }
+  }
+
+  converse(edit keeper) catch e { return io.report(1, "sheep: {e}") }
   0
 }

@@ -3,6 +3,7 @@ import ./command { Command }
 import ./theory/doubt { alternatives }
 import ./theory/grammar { Checkpoint, Grammar, Word, is_same, keeps_others, leads_back, lesson }
 import ./theory/learning
+import ./theory/notebook { Notebook }
 import ./theory/outlook { Clash, looks_clear, persists }
 import ./reaction
 import ./theory/reading
@@ -22,6 +23,7 @@ pub type Shepherd {
   complaint: Clash? = none,   // the last clash that she complained of
   clashes: List<Clash> = [],  // all that she has found, which she keeps an eye on
   history: List<Change> = [],
+  notebook: Notebook? = none,
 }
   claim if @complaint is some(clash) { @clashes.has(clash) }
 
@@ -57,13 +59,27 @@ spec fn is_undone(before: Shepherd, after: Shepherd) -> Bool {
 
 pub fn Shepherd.new() -> Shepherd { Shepherd {} }
 
-pub fn Shepherd.greet(self) -> Text {
+// She takes up the game that's in the notebook, with nothing to undo.
+pub fn Shepherd.with_notebook(path: Path) -> Shepherd {
+  (book, page) = notebook.open(path)
+  var keeper = Shepherd { language: page.language, notebook: book }
+  keeper.gate = keeper.untaught_from(page.gate)
+  keeper
+}
+
+pub fn Shepherd.greet(edit self) -> Text {
   claim Speech.new.calls.size == 1
   claim last Speech.finish returned text and result == text
 
   var speech = Speech()
-  speech.say("Evening! I've a flock to count, and I don't know a word of your language.")
-  speech.say("Name the numbers as the sheep come through, and I'll try to catch on. (/help)")
+  if @notebook is some(book) and book.exists() {
+    speech.say("Welcome back! I remember {@language.word_count().with_noun("word")}.")
+    @look_ahead(edit speech)
+  } else {
+    speech.say("Evening! I've a flock to count, and I don't know a word of your language.")
+    speech.say("Name the numbers as the sheep come through, and I'll try to catch on. (/help)")
+  }
+
   @ask(edit speech)
   speech.finish()
 }

@@ -152,6 +152,7 @@ internal fn Grammar.name_by_rule(self, number: Number, levels: Int = max_levels)
 }
 
 pub fn Grammar.is_blank(self) -> Bool { @words.is_empty() }
+pub fn Grammar.word_count(self) -> Size { @words.size }
 pub fn Grammar.was_taught(self, number: Number) -> Bool { @words.has(number) }
 pub fn Grammar.can_name(self, number: Number) -> Bool { @name(number) is not none }
 
