@@ -45,5 +45,5 @@ fn main() -> u8 {
   }
 
   converse(edit keeper) catch e { return io.report(1, "sheep: {e}") }
-  0
+  if keeper.is_behind() { 1 } else { 0 }
 }

@@ -1,6 +1,7 @@
 // These tests run the real main on a simulated machine.
 import server/scenarios {
-  CommandResult, becomes_true, read_file, run_command, start_command, write_file,
+  CommandResult, HostProcess, main_host, becomes_true, read_file, run_command, start_command, wait,
+  write_file,
 }
 
 test "she answers each line as it arrives" with scenarios {
@@ -83,5 +84,162 @@ test "a notebook that she can't read stops her too" with scenarios {
       == CommandResult { exit_code: 1, stderr: "sheep: hill: it's a folder\n" }
     expect run_command("'hill/my words'").stderr
       == "sheep: hill/my words, line 2: 1 is given twice.\n"
+  })
+}
+
+const fives = "ka\nmi\nsu\nlo\nhan\nhan ka\n10 = mi han\n"
+
+// The file without her own lines and blank ones.
+fn my_lines(path: Str) -> Text? {
+  lines = (try read_file(path)).lines().filter(line => line != "" and not line.starts_with("@"))
+  lines.map(line => "{line}\n").join("")
+}
+
+// Types the lines, and returns all that she says to them.
+fn type_lines(game: HostProcess, lines: Str) -> Text {
+  wait(1s)
+  before = game.stdout().size
+  game.type_text(lines)
+  wait(1s)
+  game.stdout()[before..]
+}
+
+fn quit(game: HostProcess) -> Int? {
+  game.type_text("/quit\n")
+  game.wait_for_exit(1s)
+}
+
+test "a language outlasts the evening" with scenarios {
+  in_empty_folder(() => {
+    expect run_command("a.txt", input: "{fives}/quit\n") == run_command("", input: "{fives}/quit\n")
+    expect my_lines("a.txt") == list
+
+    before = read_file("a.txt")
+    expect run_command("a.txt", input: "/undo\n/quit\n").stdout
+      .starts_with("Welcome back! I remember 7 words.\n{guess_at_seven}There's nothing to undo.\n")
+
+    expect read_file("a.txt") == before
+  })
+}
+
+test "without a notebook she writes nothing" with scenarios {
+  in_empty_folder(() => {
+    before = main_host().edit_disk(disk => disk.changes_tried)
+    expect run_command("", input: "{fives}/gate 12\n/undo\n").exit_code == 0
+    expect main_host().edit_disk(disk => disk.changes_tried) == before
+  })
+}
+
+test "an accepted offer and the gate are kept, even if she's killed" with scenarios {
+  in_empty_folder(() => {
+    question = "\nSheep 100. I say “lo han han”. Right? (Enter, or correct me)\n"
+    game = start_command("a.txt")
+    expect type_lines(game, "{fives}60\n\n/gate 100\n").ends_with(question)
+    game.signal(:kill)
+    expect run_command("a.txt").stdout.starts_with("Welcome back! I remember 8 words.\n{question}")
+  })
+}
+
+test "/forget and /undo are kept, and a number that she was trying to say isn't" with scenarios {
+  in_empty_folder(() => {
+    game = start_command("a.txt")
+    _ = type_lines(game, "{fives}/forget 2\n")
+    expect my_lines("a.txt") == list.replace("2 = mi\n", "")
+    expect type_lines(game, "/undo\n60\nbell\n/undo\n").contains("To say 60")
+    expect my_lines("a.txt") == list
+    game.signal(:kill)
+    expect run_command("a.txt").stdout.contains("7 words.\n{guess_at_seven}")
+  })
+}
+
+test "a note that I add loses nothing, and goes to the top" with scenarios {
+  in_empty_folder(() => {
+    welsh = "un\ndau\ntri\npedwar\npump\nchwech\nsaith\nwyth\nnaw\ndeg\nun ar ddeg\ndeuddeg\n"
+      + "tri ar ddeg\n\npymtheg\nun ar bymtheg\ndau ar bymtheg\ndeunaw\n\nugain\nun ar hugain\n"
+
+    _ = run_command("w.txt", input: "{welsh}\n\n\n/quit\n")
+    write_file("w.txt", "{contents_of("w.txt")}# Welsh\n")
+    expect run_command("w.txt", input: "\n").stdout.starts_with(
+      "Welcome back! I remember 24 words.\n"
+        + "\nSheep 25. I say “pump ar hugain”. Right? (Enter, or correct me)\n"
+    )
+
+    expect contents_of("w.txt").starts_with("# Welsh\n")
+    expect contents_of("w.txt").contains("\n25 = pump ar hugain\n")
+  })
+}
+
+fn contents_of(path: Str) -> Text { read_file(path) else panic("the file is there") }
+
+test "if I change a word, she thinks again and starts at the lowest untaught number"
+    with scenarios {
+  in_empty_folder(() => {
+    _ = run_command("a.txt", input: "{fives}/gate 12\n/quit\n")
+    expect run_command("a.txt").stdout.contains("7 words.\n\nSheep 12. ")
+
+    write_file("a.txt", contents_of("a.txt").replace("3 = su", "3 = zep"))
+    expect run_command("a.txt", input: "13\n").stdout
+      .contains("7 words.\n{guess_at_seven}13 sheep: “mi han zep”\n")
+  })
+}
+
+const unwritten = "I couldn't write in my notebook, so that isn't saved yet.\n"
+
+const left_alone = "Someone has changed my notebook, so I've left it alone."
+  + " /save FILE keeps this game in another.\n"
+
+test "she leaves a notebook alone if I change it while she waits" with scenarios {
+  in_empty_folder(() => {
+    game = start_command("a.txt")
+    _ = type_lines(game, fives)
+    edited = contents_of("a.txt") + each("25 = bel\n", "# a note\n")
+    write_file("a.txt", edited)
+    expect type_lines(game, "\n").starts_with("That fits: 7 is “han mi”.\n{left_alone}\nSheep 8.")
+    expect not type_lines(game, "/count\n").contains(left_alone)
+    expect type_lines(game, "/undo\n").contains(left_alone)
+    expect quit(game) == 1 and game.stdout().ends_with("\n\n{left_alone}Good night!\n")
+    expect read_file("a.txt") == edited
+  })
+}
+
+test "a notebook that turns up or goes away has been changed" with scenarios {
+  in_empty_folder(() => {
+    game = start_command("a.txt")
+    wait(1s)
+    write_file("a.txt", "")
+    expect type_lines(game, "ka\n").contains(left_alone)
+
+    _ = main_host().edit_disk(disk => disk.files.swap_remove("a.txt"))
+    expect not type_lines(game, "mi\n").contains(left_alone)
+    expect my_lines("a.txt") == "1 = ka\n2 = mi\n"
+
+    _ = main_host().edit_disk(disk => disk.files.swap_remove("a.txt"))
+    expect type_lines(game, "su\n").contains(left_alone)
+    expect quit(game) == 1 and read_file("a.txt") is none
+  })
+}
+
+test "if a write fails, she tries again at the next change and at the finish" with scenarios {
+  in_empty_folder(() => {
+    game = start_command("a.txt")
+    _ = type_lines(game, "ka\n")
+    main_host().set_disk_fault(:full)
+    expect type_lines(game, "mi\n")
+      == "A new word: 2 is “mi”.\n{unwritten}\nSheep 3. What do you call 3?\n"
+
+    expect my_lines("a.txt") == "1 = ka\n"
+
+    has_room = each(false, true)
+    if has_room { main_host().set_disk_fault(:ok) }
+    kept = if has_room { "1 = ka\n2 = mi\n" } else { "1 = ka\n" }
+    if each(false, true) {
+      expect type_lines(game, "/gate 9\n").contains(unwritten) == not has_room
+      expect my_lines("a.txt") == kept
+    }
+
+    game.close_input()
+    expect game.wait_for_exit(1s) == if has_room { 0 } else { 1 }
+    expect game.stdout().ends_with("{unwritten}Good night!\n") == not has_room
+    expect my_lines("a.txt") == kept
   })
 }

@@ -91,9 +91,24 @@ pub fn Shepherd.hear(edit self, line: [u8]) -> Text {
   claim last Speech.finish returned text and result == text
 
   var speech = Speech()
-  @obey(edit speech, command.parse(line)) catch mistake { speech.say(command.explain(mistake)) }
+  @respond(edit speech, command.parse(line)) catch mistake { speech.say(command.explain(mistake)) }
   if not @has_left { @ask(edit speech) }
   speech.finish()
+}
+
+// Whether she has a notebook that lacks her latest change.
+pub fn Shepherd.is_behind(self) -> Bool { @notebook is some(book) and book.is_behind }
+
+// Obeys the order, and writes down any change that it makes.
+fn Shepherd.respond(edit self, edit speech: Speech, order: Command) {
+  changes = @history.size
+  @obey(edit speech, order)
+  if order is :gate(_) or @history.size != changes { @write_down(edit speech) }
+}
+
+fn Shepherd.write_down(edit self, edit speech: Speech) {
+  edit book = @notebook else return
+  book.keep(@language, @gate) catch trouble { speech.say(notebook.explain(trouble)) }
 }
 
 fn Shepherd.obey(edit self, edit speech: Speech, order: Command) {
@@ -307,7 +322,9 @@ fn Shepherd.leave(edit self, edit speech: Speech) {
     rhyme.recite(edit speech, @language)
   }
 
-  speech.say("\nGood night!")
+  speech.say("")
+  if @is_behind() { @write_down(edit speech) }
+  speech.say("Good night!")
   @has_left = true
 }
 

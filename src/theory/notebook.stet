@@ -1,12 +1,25 @@
 // The file that she keeps a language in. No other module opens a file, so no other can get a name
 // from one.
+import file_changes
 import io
+import ./grammar { Grammar }
 import ./page { Page }
+import ./rule { Number }
 
 pub type Notebook {
   path: Path,
   notes: List<Text> = [],
-  seen: List<u8>? = none,  // what the file held when she last read it, or none if it was missing
+  seen: List<u8>? = none,     // what the file held when she last read or wrote it, if it was there
+  attempt: List<u8>? = none,  // what a write that failed may have left there all the same
+  pub readonly is_behind: Bool = false,
+}
+
+// Why a change isn't in the notebook.
+pub type Trouble = unwritable | changed
+
+pub table explain(trouble: Trouble) -> Text {
+  :unwritable => "I couldn't write in my notebook, so that isn't saved yet."
+  :changed    => "Someone has changed my notebook, so I've left it alone. /save FILE keeps this game in another."
 }
 
 // Returns the notebook and what's in it. A missing one is blank.
@@ -22,3 +35,23 @@ pub fn open(path: Path) -> (Notebook, Page) {
 }
 
 pub fn Notebook.exists(self) -> Bool { @seen is not none }
+
+// Writes the game down, or fails with a Trouble and is then behind.
+pub fn Notebook.keep(edit self, language: Grammar, gate: Number) {
+  @is_behind = true
+  @replace_with(page.write(@notes, language, gate).bytes) catch io.Error(failure) {
+    fail if failure.reason is :changed { Trouble.changed } else { Trouble.unwritable }
+  }
+
+  @is_behind = false
+}
+
+fn Notebook.replace_with(edit self, contents: [u8]) {
+  found = file_changes.snapshot(@path)
+  is_hers = found.bytes == @seen or found.bytes is not none and found.bytes == @attempt
+  if not is_hers { fail Trouble.changed }
+
+  (@seen, @attempt) = (found.bytes, contents)
+  found.replace_if_unchanged(@path, contents)
+  (@seen, @attempt) = (contents, none)
+}
