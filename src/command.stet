@@ -11,6 +11,7 @@ pub type Command =
   | read(Word)
   | gate(Number)
   | forget(Number)
+  | save(Text)  // a file's name
   | undo
   | count
   | grammar
@@ -18,12 +19,20 @@ pub type Command =
   | help
   | quit
 
-pub type Mistake = unreadable | not_a_flock | no_words | loose_accent | bracket | unknown_command
+pub type Mistake =
+  | unreadable
+  | not_a_flock
+  | no_words
+  | no_file
+  | loose_accent
+  | bracket
+  | unknown_command
 
 pub table explain(mistake: Mistake) -> Text {
   :unreadable      => "I can't pronounce that. Please use plain text, with no control characters."
   :not_a_flock     => "I need a flock size there, in plain digits, from 1 to {largest.with_commas()}."
   :no_words        => "I need some words there."
+  :no_file         => "I need a file name there."
   :loose_accent    => "I can't pronounce an accent that has no letter before it."
   :bracket         => "I use square brackets in my grammar, so a name can't have them."
   :unknown_command => "I don't know that command. /help lists them."
@@ -40,13 +49,19 @@ pub const help = """
     /undo         take back the last thing you taught or had me forget
     /grammar      have me write down your grammar
     /rhyme        have me recite a counting rhyme
+    /save FILE    have me keep this game in a new notebook from now on
     /quit         finish, with the grammar and the rhyme
+  A notebook is a text file with a line such as 12 = WORDS for each word, and I write every change
+  in it. Start me with its name to come back to your language, or to begin a new one. Between games
+  you may edit it, and add notes on lines that begin with #. The lines that begin with @ are mine.
   """
 
 pub fn parse(line: [u8]) -> Command {
-  text = tidy(line.utf8() else fail Mistake.unreadable)
+  typed = line.utf8() else fail Mistake.unreadable
+  text = tidy(typed)
   if text.chars.any(c => c.is_unsafe_to_print()) { fail Mistake.unreadable }
   if text.is_empty() { return :agree }
+  if text.cut(' ').0 == "/save" { return :save(parse_file_name(typed)) }
   if text.strip_prefix("/") is some(order) { return parse_order(order) }
   if is_numeral(text) { return :say(parse_number(text)) }
 
@@ -83,6 +98,15 @@ fn parse_order(text: Str) -> Command {
     ("quit", none) => :quit
     else => fail Mistake.unknown_command
   }
+}
+
+// A file's name isn't tidied as a word is, since that could make it another file's.
+fn parse_file_name(typed: Str) -> Text {
+  line = visible(typed)
+  name = unicode.trim(unicode.trim(line).trim_prefix("/save"))
+  if name.is_empty() { fail Mistake.no_file }
+  if name.chars.any(c => c.is_unsafe_to_print()) { fail Mistake.unreadable }
+  name
 }
 
 // Whether the text was meant as a number, even if it's no flock size, such as -3 or 2.5, or isn't

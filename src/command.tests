@@ -14,6 +14,15 @@ test "spaces and accents are tidied, and capitals are kept" {
   expect parse("fu\u{308}nf") == :answer("fünf")
 }
 
+test "a file's name is taken as it's typed" {
+  expect parse(each("/save a.txt", " /save\t a.txt ", "/sa\u{ad}ve a\u{200b}.txt"))
+    == :save("a.txt")
+  expect parse("/save ../fu\u{308}nf  [2] = x") == :save("../fu\u{308}nf  [2] = x")
+  expect parse(each("/save", "/save \u{feff}")) fails Mistake.no_file
+  expect parse("/save a\tb") fails Mistake.unreadable
+  expect parse("/saved") fails Mistake.unknown_command
+}
+
 test "almost any text can be a name" {
   expect parse("a = b") == :answer("a = b")
   expect parse("2 = 10") == :teach(2, "10")
@@ -99,6 +108,7 @@ table Piece | text: Str {
   slash     | "/"
   read      | "/read "
   undo      | "/undo"
+  save      | "/save "
 }
 
 fn outcome(line: Str) -> (Command?, Mistake?) {

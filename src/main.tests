@@ -243,3 +243,68 @@ test "if a write fails, she tries again at the next change and at the finish" wi
     expect my_lines("a.txt") == kept
   })
 }
+
+const question_for_sixty = "\nTo say 60, I need a new word. What do you call 25?\n"
+
+test "/save starts a new notebook, and leaves her question and the old notebook" with scenarios {
+  in_empty_folder(() => {
+    write_file("b.txt", "shopping")
+    game = start_command("")
+    _ = type_lines(game, "{fives}60\n")
+    for (name, answer) in [
+      ("b.txt", "b.txt is already there, so I've left it alone."),
+      ("nowhere/c.txt", "I couldn't write nowhere/c.txt."),
+      ("c.txt", "I'll keep my notes in c.txt."),
+    ] {
+      expect type_lines(game, "/save {name}\n").starts_with("{answer}\n{question_for_sixty}")
+    }
+
+    _ = type_lines(game, "bel\n/save d.txt\n/undo\n")
+    expect quit(game) == 0
+    expect my_lines("c.txt") == "{list}25 = bel\n" and my_lines("d.txt") == list
+    expect read_file("b.txt") == "shopping"
+  })
+}
+
+test "/save rescues a game whose notebook I have changed" with scenarios {
+  in_empty_folder(() => {
+    game = start_command("a.txt")
+    _ = type_lines(game, fives)
+    edited = "{contents_of("a.txt")}25 = bel\n"
+    write_file("a.txt", edited)
+    expect type_lines(game, "\n/save b.txt\n").contains(left_alone)
+    expect quit(game) == 0 and read_file("a.txt") == edited
+    expect my_lines("b.txt") == list.replace("10 =", "7 = han mi\n10 =")
+  })
+}
+
+test "a /save that's refused changes nothing, even on a full disk" with scenarios {
+  in_empty_folder(() => {
+    write_file("hill/b.txt", "shopping")
+    game = start_command("a.txt")
+    _ = type_lines(game, "ka\n")
+    main_host().set_disk_fault(:full)
+    for name in ["a.txt", "hill", "hill/b.txt"] {
+      expect type_lines(game, "/save {name}\n").starts_with("{name} is already there")
+    }
+
+    for name in ["c.txt", "a.txt/c.txt"] {
+      expect type_lines(game, "/save {name}\n").starts_with("I couldn't write {name}.\n")
+    }
+
+    main_host().set_disk_fault(:ok)
+    _ = type_lines(game, "mi\n")
+    expect quit(game) == 0
+    expect my_lines("a.txt") == "1 = ka\n2 = mi\n" and read_file("c.txt") is none
+  })
+}
+
+test "/save takes my notes and the gate along, to any folder" with scenarios {
+  in_empty_folder(() => {
+    write_file("a.txt", "1 = ka\n# hill dialect\n")
+    name = each("./my  dialect", "../b.txt", "/tmp/b.txt")
+    _ = run_command("a.txt", input: "/gate 9\n/save {name}\n")
+    expect run_command("'{name}'", input: "/save c.txt\n").stdout.contains("1 word.\n\nSheep 9.")
+    expect my_lines("c.txt") == "# hill dialect\n1 = ka\n"
+  })
+}

@@ -1,4 +1,5 @@
 // The conversation: she asks about one number at a time, and answers each line.
+import io
 import ./command { Command }
 import ./theory/doubt { alternatives }
 import ./theory/grammar { Checkpoint, Grammar, Word, is_same, keeps_others, leads_back, lesson }
@@ -160,6 +161,7 @@ fn Shepherd.obey(edit self, edit speech: Speech, order: Command) {
       @errand = none  // This comes last, so that /undo can bring the errand back.
     }
     :undo => return @undo(edit speech)  // Any errand that it leaves still lacks its word.
+    :save(name) => @save(edit speech, name)
     :help => speech.say(command.help)
     :count => @count_ahead(edit speech)
     :grammar => @write_grammar(edit speech)
@@ -256,6 +258,21 @@ fn Shepherd.undo(edit self, edit speech: Speech) {
   speech.say("Very well, {change.language.number.with_commas()} is as it was.")
   reaction.report_revision(edit speech, before, @language)
   @look_ahead(edit speech)
+}
+
+fn Shepherd.save(edit self, edit speech: Speech, name: Str) {
+  book = notebook.create(name, @notebook, @language, @gate) catch io.Error(failure) {
+    return speech.say(
+      if failure.reason is :exists {
+        "{name} is already there, so I've left it alone."
+      } else {
+        "I couldn't write {name}."
+      }
+    )
+  }
+
+  @notebook = book
+  speech.say("I'll keep my notes in {name}.")
 }
 
 // Complains of the first clash that she can see, unless she has just done so.

@@ -2,6 +2,7 @@
 // from one.
 import file_changes
 import io
+import system
 import ./grammar { Grammar }
 import ./page { Page }
 import ./rule { Number }
@@ -32,6 +33,16 @@ pub fn open(path: Path) -> (Notebook, Page) {
 
   found = page.read(contents)
   (Notebook { path, notes: found.notes, seen: contents }, found)
+}
+
+// Writes the game to a new file, with the notes of any earlier notebook. Fails with `exists` if the
+// name is taken.
+pub fn create(name: Str, earlier: Notebook?, language: Grammar, gate: Number) -> Notebook {
+  path = system.any_path(name)  // The player typed it, and may keep a notebook anywhere.
+  notes = if earlier is some(book) { copy book.notes } else { [] }
+  contents = page.write(notes, language, gate).into_bytes()
+  io.save_new(path, contents)
+  Notebook { path, notes, seen: contents }
 }
 
 pub fn Notebook.exists(self) -> Bool { @seen is not none }
