@@ -1,7 +1,10 @@
 # Notes
 
 ## Open questions
-None.
+- Is it enough for rule 12 that she compares the file just before she replaces it? The new version
+  is already on the disk by then, so only a few system calls come in between, but what an editor
+  saves in that instant is lost. A second game takes turns with her, and loses nothing. An editor
+  takes no lock, so the remedy would be to keep each replaced version in a file beside the notebook.
 
 ## What must always hold
 1. She says every number exactly as I last taught it, whatever her theory is.

@@ -1,7 +1,9 @@
 // These tests run the real main on a simulated machine.
+import sim
+import tasks
 import server/scenarios {
-  CommandResult, HostProcess, main_host, becomes_true, read_file, run_command, start_command, wait,
-  write_file,
+  CommandResult, check_all_or_nothing, HostProcess, main_host, becomes_true, read_file, run_command,
+  start_command, wait, write_file,
 }
 
 test "she answers each line as it arrives" with scenarios {
@@ -306,5 +308,91 @@ test "/save takes my notes and the gate along, to any folder" with scenarios {
     _ = run_command("a.txt", input: "/gate 9\n/save {name}\n")
     expect run_command("'{name}'", input: "/save c.txt\n").stdout.contains("1 word.\n\nSheep 9.")
     expect my_lines("c.txt") == "# hill dialect\n1 = ka\n"
+  })
+}
+
+test "whatever fails, the notebook is as it was before the change or after it" with scenarios {
+  in_empty_folder(() => {
+    if each(true, false) { write_file("a.txt", "# hill dialect\n{list}") }
+    check_all_or_nothing("a.txt", input: "7 = zo\n")
+  })
+}
+
+test "whatever fails, /save leaves a whole notebook or none" with scenarios {
+  in_empty_folder(() => {
+    write_file("a.txt", list)
+    game = simulate(() => run_command("a.txt", input: "/save b.txt\n"))
+    expect read_file("a.txt") == list
+    expect my_lines("b.txt") == list
+      or read_file("b.txt") is none and not game.stdout.contains("I'll keep my notes")
+  })
+}
+
+// A write can fail once the file has been replaced, as when its folder can't be synced.
+test "she doesn't take her own failed write for someone's change" with scenarios {
+  in_empty_folder(() => {
+    game = start_command("a.txt")
+    _ = type_lines(game, "ka\n")
+    main_host().set_disk_fault(:error_after(1))
+    expect type_lines(game, "mi\n").contains(unwritten)
+    expect my_lines("a.txt") == "1 = ka\n2 = mi\n"
+    expect type_lines(game, "su\n").contains(unwritten)
+
+    main_host().set_disk_fault(:ok)
+    expect quit(game) == 0 and my_lines("a.txt") == "1 = ka\n2 = mi\n3 = su\n"
+  })
+}
+
+test "two games at once lose no word that either has written down" with scenarios {
+  in_empty_folder(() => {
+    if each(true, false) { write_file("a.txt", "1 = ka\n") }
+    lessons = ["2 = mi\n", "3 = su\n"]
+    games = simulate(only: [], () => {
+      tasks.map_index(2, at => run_command("a.txt", input: lessons[at]))
+    })
+
+    expect games.any(game => game.exit_code == 0)
+    for at, game in games {
+      is_kept = contents_of("a.txt").contains(lessons[at])
+      expect game.exit_code == if is_kept { 0 } else { 1 }
+      expect game.stdout.contains(left_alone) == not is_kept
+    }
+  })
+}
+
+test "an edit is noticed at any point up to her last look at the file" with scenarios {
+  in_empty_folder(() => {
+    var lost_at = List<Int>()
+    for operation in 1..=60 {
+      write_file("a.txt", "1 = ka\n")
+      (_, edited) = sim.pause_at_file_operation(
+        operation,
+        1m,
+        () => run_command("a.txt", input: "mi\n"),
+        _ => write_file("a.txt", "{contents_of("a.txt")}25 = bel\n"),
+      )
+
+      if operation == 60 { expect edited is none }  // So no operation was left out.
+      if edited is not none and not contents_of("a.txt").contains("25 = bel") {
+        lost_at.push(operation)
+      }
+    }
+
+    // These come between that look and the rename. An editor takes no lock, so there's no way to
+    // do both in one step (see NOTES.md).
+    expect lost_at == [12, 13, 14, 15, 16]
+  })
+}
+
+test "an edit is noticed while she waits for a slow disk" with scenarios {
+  in_empty_folder(() => {
+    write_file("a.txt", "1 = ka\n")
+    main_host().set_disk_fault(:slow(10s))
+    game = start_command("a.txt")
+    expect type_lines(game, "mi\n") == ""
+    write_file("a.txt", "1 = ka\n25 = bel\n")
+    game.close_input()
+    expect game.wait_for_exit(1m) == 1 and game.stdout().contains(left_alone)
+    expect read_file("a.txt") == "1 = ka\n25 = bel\n"
   })
 }

@@ -1,4 +1,5 @@
 // Whole games of generated moves, checked against a plain record of what was taught.
+import system { FakeDisk }
 import ./describe { describe_rule }
 import ./theory/grammar { Grammar }
 import ./listener { check_warnings, numbers_in }
@@ -415,4 +416,77 @@ test "no line but /quit ends the game" (opening: Opening, bytes: List<u8>, text:
     expect not keeper.has_left or line.utf8_lossy().contains("/quit")
     if keeper.has_left { return }
   }
+}
+
+// Opens the game's notebook beside it. She has the same language there, and the same sheep is next.
+fn Game.check_notebook(self) {
+  var returned = Shepherd.with_notebook("notebook.txt"), stayed = copy @keeper
+  expect returned.language == stayed.language
+  for number in counted { expect name_of(returned.language, number) == @name(number) }
+
+  // A /read drops any number that she was trying to say.
+  expect question_in(returned.greet()) == question_in(stayed.hear("/read ka".bytes))
+}
+
+type SomeMoves = List<Move> where it.size <= 12
+
+test "whenever I leave, the notebook brings back the game" (opening: Opening, moves: SomeMoves)
+    with Fs, Disk, FileInfo, FileControl = FakeDisk.new() {
+  set_time_limit(120s)
+  var game = Game(opening)
+  game.look("/save notebook.txt")
+  game.check_notebook()
+  for move in moves {
+    game.play(move)
+    game.check_notebook()
+  }
+}
+
+// These mean something in a notebook or in her rules' JSON, or can merge with what's beside them.
+table Oddity | text: Str {
+  letter     | "e"
+  accent     | "x\u{301}"
+  jamo       | "\u{1100}"
+  vowel      | "a\u{1161}"
+  space      | "\u{a0}"
+  equals     | "="
+  note       | "#"
+  at         | "@"
+  slash      | "/"
+  digit      | "1"
+  quote      | "\""
+  backslash  | "\\"
+  joiner     | "\u{200d}"
+}
+
+type Oddities = List<Oddity> where it.size <= 3
+
+test "words that she builds from odd pieces come back from the notebook" (
+  pieces: (Oddities, Oddities, Oddities, Oddities, Oddities),
+  ending: Text?,
+) with Fs, Disk, FileInfo, FileControl = FakeDisk.new() {
+  texts = [pieces.0, pieces.1, pieces.2, pieces.3, pieces.4].map(
+    oddities => oddities.map(oddity => oddity.text).join("")
+  )
+
+  (one, two, three) = ("{texts[0]}k", "m{texts[1]}", "{texts[2]}")
+  (joint, after) = (texts[3], texts[4] + (ending else ""))
+  var game = Game(:blank)
+  game.look("/save notebook.txt")
+  for line in [
+    "1 = {one}",
+    "2 = {two}",
+    "3 = {three}",
+    "4 = {three}{joint}{one}{after}",
+    "5 = {three}{joint}{two}{after}",
+    "6 = {two}{joint}{three}",
+    "",
+    "",
+    "",
+    "",
+  ] {
+    _ = game.keeper.hear(line.bytes)
+  }
+
+  expect Shepherd.with_notebook("notebook.txt").language == game.keeper.language
 }
