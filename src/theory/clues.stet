@@ -49,10 +49,11 @@ fn patterns_in(language: Grammar, number: Number, units: Set<Number>) -> List<(P
       other_name = if heard.has(other) { language.name(other) } else { none }
       if operation is :again and not is_repetition(language, word, parts) { continue }
 
+      fitting_units = units_for(language, operation, parts, units)
       for wording in wordings(word, role, name, other_name) {
         unspoken = if wording.speaks_both() { none } else { some(other) }
         witness = Witness { parts, is_plain: is_plain(wording, word) }
-        for unit in units_for(language, operation, parts, units) {
+        for unit in fitting_units {
           found.push((Pattern { operation, unit, wording, unspoken }, witness))
         }
       }
@@ -93,7 +94,7 @@ fn units_for(
     :times => if big > 1 { [big] } else { [] }
     :again => if big % small == 0 { [small] } else { [] }
     :plus | :minus => {
-      var units = known.filter(unit => small < unit < big and big % unit == 0).keys()
+      var units = known.filter(unit => small < unit <= big / 2 and big % unit == 0).keys()
       if small < big and language.words.has(big) { units.push(big) }
       units.filter(unit => operation is :plus or is_natural_shortfall(small, unit))
     }

@@ -1,0 +1,40 @@
+#!/bin/sh
+# Opens, changes and reopens a notebook of 10,000 words with the built program, $PROGRAM.
+set -eu
+
+expect_text() {
+  grep -qF -- "$2" "$1" || { echo "expected '$2' in $1, but got:"; head -n 20 "$1"; exit 1; }
+}
+
+awk '
+  function english(n,    round, rest) {
+    if (n < 20) return small[n]
+    if (n < 100) return tens[int(n / 10)] (n % 10 ? "-" small[n % 10] : "")
+    round = n < 1000 ? english(int(n / 100)) " hundred" : english(int(n / 1000)) " thousand"
+    rest = n < 1000 ? n % 100 : n % 1000
+    return rest ? round (rest < 100 ? " and " : " ") english(rest) : round
+  }
+
+  BEGIN {
+    split("one two three four five six seven eight nine ten eleven twelve thirteen fourteen" \
+      " fifteen sixteen seventeen eighteen nineteen", small)
+    split("ten twenty thirty forty fifty sixty seventy eighty ninety", tens)
+    for (n = 1; n <= 10000; n++) print n " = " english(n)
+  }
+' > english.txt
+
+# With none of her own lines, she has to find the rules from the words alone.
+printf '%s\n' '' '/gate 54,321' | timeout 10 "$PROGRAM" english.txt > out
+expect_text out 'Welcome back! I remember 10,000 words.'
+expect_text english.txt '10001 = ten thousand and one'
+
+echo '/save dialect.txt' | timeout 10 "$PROGRAM" english.txt > out
+expect_text out 'Welcome back! I remember 10,001 words.'
+expect_text out 'Sheep 54,321. I say “fifty-four thousand three hundred and twenty-one”.'
+cmp english.txt dialect.txt
+
+# She's killed in the middle of a long run of lessons. Her seal still holds, or she would have gone
+# back to the lowest untaught number.
+yes '' | timeout -s KILL 1 "$PROGRAM" dialect.txt > out || true
+"$PROGRAM" dialect.txt < /dev/null > out
+grep -q '^Sheep 5[4-9],[0-9]*\. I say “fifty-' out || { head out; exit 1; }
