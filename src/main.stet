@@ -2,6 +2,7 @@
 import cli
 import io
 import system { unquoted_line }
+import ./theory/notebook { Notebook }
 import ./theory/page { BadLine }
 import ./shepherd { Shepherd }
 
@@ -11,6 +12,9 @@ data Options {
 }
 
 Options is cli.Cli { notebook as "NOTEBOOK" }
+
+// A file is only ever written whole, as a notebook's next version or under a name that's free.
+claim never uses files except [files.read, Notebook.keep, notebook.create]
 
 fn converse(edit keeper: Shepherd) {
   // Each answer is printed whole, and nothing else is.

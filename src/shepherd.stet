@@ -102,12 +102,31 @@ pub fn Shepherd.is_behind(self) -> Bool { @notebook is some(book) and book.is_be
 
 // Obeys the order, and writes down any change that it makes.
 fn Shepherd.respond(edit self, edit speech: Speech, order: Command) {
+  // Whatever changes her language or the gate is written down, or she has tried and is behind.
+  claim if @notebook is not none
+      and not (identical(@language, old @language) and @gate == old @gate) {
+    if @is_behind() {
+      Notebook.keep failed
+    } else {
+      any Notebook.keep(_, language, gate) returned _ {
+        identical(language, @language) and gate == @gate
+      }
+    }
+  }
+
+  // Without a notebook, only /save writes anything.
+  claim never uses files except [Notebook.keep, notebook.create]
+  claim if old @notebook is none { Notebook.keep never called }
+  claim if order is not :save(_) { notebook.create never called }
+
   changes = @history.size
   @obey(edit speech, order)
   if order is :gate(_) or @history.size != changes { @write_down(edit speech) }
 }
 
 fn Shepherd.write_down(edit self, edit speech: Speech) {
+  claim identical(self, Shepherd { ..old self, notebook: @notebook })
+
   edit book = @notebook else return
   book.keep(@language, @gate) catch trouble { speech.say(notebook.explain(trouble)) }
 }

@@ -1,6 +1,6 @@
 // The file that she keeps a language in. No other module opens a file, so no other can get a name
 // from one.
-import file_changes
+import file_changes { Snapshot }
 import io
 import system
 import ./grammar { Grammar }
@@ -38,6 +38,14 @@ pub fn open(path: Path) -> (Notebook, Page) {
 // Writes the game to a new file, with the notes of any earlier notebook. Fails with `exists` if the
 // name is taken.
 pub fn create(name: Str, earlier: Notebook?, language: Grammar, gate: Number) -> Notebook {
+  // No file is replaced, and the new one has been written if this succeeds.
+  claim never uses files except [io.save_new]
+  claim if succeeds {
+    not result.is_behind and any io.save_new(path, saved, _) returned _ {
+      path == result.path and saved == page.write(result.notes, language, gate).bytes
+    }
+  }
+
   path = system.any_path(name)  // The player typed it, and may keep a notebook anywhere.
   notes = if earlier is some(book) { copy book.notes } else { [] }
   contents = page.write(notes, language, gate).into_bytes()
@@ -49,6 +57,29 @@ pub fn Notebook.exists(self) -> Bool { @seen is not none }
 
 // Writes the game down, or fails with a Trouble and is then behind.
 pub fn Notebook.keep(edit self, language: Grammar, gate: Number) {
+  // She's up to date only once her notes and this game have been written to her file.
+  claim @is_behind == fails
+  claim @path == old @path and @notes == old @notes
+  claim if succeeds {
+    any Snapshot.replace_if_unchanged(_, path, saved, _) returned _ {
+      path == @path and saved == page.write(@notes, language, gate).bytes
+    }
+  }
+
+  // She replaces nothing but what she has read or written herself.
+  claim never uses files except [files.read, Snapshot.replace_if_unchanged]
+  claim before Snapshot.replace_if_unchanged(expected, _, _, _) {
+    expected.bytes == old @seen or expected.bytes is not none and expected.bytes == old @attempt
+  }
+
+  // Nor does she ever come to take someone else's version for her own.
+  claim @seen == old @seen
+    or @seen == old @attempt
+    or @seen == page.write(@notes, language, gate).bytes
+  claim @attempt is none
+    or @attempt == old @attempt
+    or @attempt == page.write(@notes, language, gate).bytes
+
   @is_behind = true
   @replace_with(page.write(@notes, language, gate).bytes) catch io.Error(failure) {
     fail if failure.reason is :changed { Trouble.changed } else { Trouble.unwritable }
