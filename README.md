@@ -6,7 +6,8 @@ and she revises her theory or notes an exception. She complains when two numbers
 same. At the end she writes a short grammar and recites a counting rhyme.
 
     stet build
-    tmp/main
+    tmp/main             # a game that isn't kept
+    tmp/main hill.txt    # a game that she keeps in a notebook
 
 Here is part of a game, after `ka`, `mi`, `su`, `lo` and `han` for 1 to 5. Your lines are marked `>`.
 
@@ -34,8 +35,38 @@ Here is part of a game, after `ka`, `mi`, `su`, `lo` and `han` for 1 to 5. Your 
 | `/gate 100` | skip to that sheep |
 | `/forget 12` | take back a word |
 | `/undo` | take back your last change, and go back to the question that she was asking then |
+| `/save dale.txt` | have her keep the game in a new notebook from now on |
 | `/grammar`, `/rhyme`, `/help` | see those |
 | `/quit` or the end of the input | finish, with the grammar and the rhyme |
+
+## Notebooks
+Start her with a file's name, and she keeps your language there. She makes the file at the first
+change, and writes each lesson, accepted guess or offer, `/forget`, `/undo` and `/gate` in it before
+she answers. When you come back she has the same words, rules and gate, and nothing to undo. Opening
+a notebook doesn't change it.
+
+`/save FILE` writes the game and your notes to a new file, which is her notebook from then on. The
+earlier one stays as it was, so you can branch off a dialect. She never saves over a file that's
+already there.
+
+A notebook is UTF-8 text, which you may edit between games, or write from nothing:
+
+    # Lines like this are your notes. She keeps them, in order, at the top.
+    1 = ka
+    2 = mi
+    12 = mi han mi
+
+- Word lines are understood as typed ones are, in any order. Blank lines and Windows line ends are
+  fine.
+- She adds lines that begin with `@`, for her rules and the gate. If you change the words or those
+  lines, she thinks again from the words alone, and starts at the lowest untaught number. Changing
+  only notes, blank lines or the order of the word lines loses nothing.
+- Any other line, a lesson that she'd refuse or a number given twice stops her with
+  `sheep: FILE, line N: ` and the reason, and she exits with 1. So does a file that she can't read,
+  with just its name and the reason.
+- If a write fails, or an editor or a second game has changed the file, she says so and the game
+  goes on. She tries again at each change and at the finish, and exits with 1 if the notebook is
+  still behind. `/save` keeps the game in another file.
 
 ## Limits
 - She masters languages that are built by adding, multiplying, repeating and falling short. She
@@ -45,8 +76,9 @@ Here is part of a game, after `ka`, `mi`, `su`, `lo` and `han` for 1 to 5. Your 
 - She builds a name at most 200 levels deep, where each level is a rule that's used for a part of
   another. Beyond that, as in a long tally or when rules go round in a circle, she asks for a word.
   The grammar that she writes doesn't mention that limit.
-- Nothing is saved. To come back to a language, keep your lines in a file, and run
-  `cat FILE - | tmp/main`.
+- She compares a notebook with what she last saw just before she replaces it. What an editor saves
+  in the instant between the two is lost. Two games take turns, so that can't happen between them.
+- If she's killed as she writes, a hidden draft may be left beside the notebook until a later write.
 - She drops four invisible characters from every line: U+200B, U+2060, U+FEFF and U+00AD. Joiners
   (U+200C and U+200D) and variation selectors are spelling, so they still tell names apart. Two
   names that differ only in those may look the same, and get no warning.
@@ -58,7 +90,8 @@ been understood as a command.
 
 **Your words**
 - Teaching a word records it, `/forget` removes it, and neither changes another taught word. Enter
-  changes no word but the one she asked about. Only these and `/undo` change her words or rules.
+  changes no word but the one she asked about. Only these and `/undo` change her words or rules
+  during a game.
 - `/undo` puts back the words, the rules, the gate and any number that she was trying to say, as
   they were before the last change, and the same words and rules give the same guesses. With
   nothing to undo, it changes nothing.
@@ -73,20 +106,32 @@ been understood as a command.
   the name, or some stretch of it, is what the words and rules give for two numbers.
 - The code that words her replies can get a number's name only from the function that reads it back.
   The compiler sees to that, since names are `internal` to src/theory. It does also get a rule's
-  own text, and the name that an exception overrules, as in `(not “han lo”)`. Those aren't read back.
+  own text, and the name that an exception overrules, as in `(not “han lo”)`. Those aren't read back,
+  and nor are the words in a notebook's file.
 - If another number has a name that she takes, her answer to that line has a warning, and the answer
   is printed whole. The warning gives the name and all its numbers, or five and a count if there
   are more than six, or says that she gave up. A name that's not shared gets no warning, unless she
   gave up reading it.
 - When she looks for clashes after a change, she finds one if any two share a name among the taught
   numbers, the first thousand and the thousand from the gate on. A clash that she finds is real,
-  and she goes on finding one until all those that she has found are mended. That she looks after
-  each surprise and for the grammar, and complains of the first clash, is only tested.
+  and she goes on finding one until all those that she has found in that game are mended. That she
+  looks after each surprise, on coming back and for the grammar, and complains of the first clash,
+  is only tested.
+
+**Notebooks**
+- If she has a notebook, then after any line that changes her words, her rules or the gate, she has
+  either written the game as it now stands, or tried and knows that she's behind. That the text she
+  writes brings the game back, and that she tells you when she's behind, is only tested.
+- She replaces a notebook only by a call that first checks the file against what she last read
+  there, or wrote or tried to write herself. `/save` only uses a call that needs the name to be
+  free. She writes to files in no other way, and without a notebook only `/save` writes at all.
+  That those calls of Stet's library keep their word is only tested.
 
 ## What's only tested
 - That each line is understood, that each name is printed intact beside the right number, and what
-  her questions and her answer to `/read` say. Generated games play every kind of move but `/help`
-  and `/quit`, and check each reply's names and warnings by counting through about 200 numbers.
+  her questions and her answer to `/read` say. Generated games play every kind of move but `/help`,
+  `/save` and `/quit`, and check each reply's names and warnings by counting through about 200
+  numbers.
 - The printed grammar. A reader that has only her text has to rebuild every lesson, name other
   numbers as she does, and be stuck where she is. It's tried on real and generated languages.
   That its square brackets are all hers is tested too, and each word is checked for them as it's
@@ -94,6 +139,12 @@ been understood as a command.
 - That she keeps to an accepted offer to pile up words, and that after `/undo` she asks her question
   in the same words, and goes on to learn and answer just as she would have. The one difference is
   that she remembers any clash that she saw in between.
+- That a notebook brings back the same words, rules and gate. It's reopened after every move of
+  generated games, and tried with odd characters, edits and damage. Keeping your notes and
+  refusing a bad line are tested too.
+- That a notebook stays whole, with a kill, a power cut or a failing disk at each file operation,
+  and that she notices an editor or a second game.
+- That 10,000 English words open within ten seconds. Finding their rules takes about three.
 - How well she learns. The tests count in English, French, German, Japanese, Latin, Roman numerals,
   yan tan tethera and generated regular languages with bases from 3 to 12, some of which fall short.
 - That a name with accents is spelled the same when it's typed back, and that the four invisible
