@@ -82,3 +82,5 @@
 - The clashes that she has seen aren't in the notebook. She looks afresh when she comes back.
 - `/save` takes the rest of the line as a path, which may be in any folder that exists. Only the
   spaces around it and the four invisible characters are dropped. My notes go to the new file too.
+- On a failing disk, a `/save` that she says she couldn't write may leave a whole notebook under
+  that name. She doesn't remove it, and doesn't use it.
