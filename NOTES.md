@@ -1,10 +1,10 @@
 # Notes
 
 ## Open questions
-- Is it enough for rule 12 that she compares the file just before she replaces it? The new version
-  is already on the disk by then, so only a few system calls come in between, but what an editor
-  saves in that instant is lost. A second game takes turns with her, and loses nothing. An editor
-  takes no lock, so the remedy would be to keep each replaced version in a file beside the notebook.
+- Should `/table` ever replace a notebook? It's meant to replace a file that's already there, but a
+  slip such as `/table 1 100 hill.txt` would then wipe out a language, against rules 10 to 12. So
+  she keeps those rules, and leaves alone her own notebook and any file that has a word line or a
+  note in it. That includes a table to which I've added a `#` line.
 
 ## What must always hold
 1. She says every number exactly as I last taught it, whatever her theory is.
@@ -24,6 +24,8 @@
 11. Even if she's killed or the disk is full, my notebook is whole: as it was before the last
     change, or after it.
 12. She never writes over a word or a note of mine that she hasn't read.
+13. Each name in a table is just what she'd say if I asked her for that number.
+14. Making a table changes none of her words or rules, nor the gate.
 
 ## Other rules
 - A flock has from 1 to 9,223,372,036,854,775,807 sheep. There's no word for zero.
@@ -36,7 +38,7 @@
   or 1,000, and refuses 1 000 or the digits of another script.
 - Each number has one name, and the latest lesson wins. Two numbers may be given the same name.
 - Any command but `/help`, `/save` and `/undo` drops her question about a number that she was asked
-  to say. With nothing to undo, her question stays.
+  to say. With nothing to undo, or if she refuses the line, her question stays.
 - A guess becomes a lesson only when it's accepted. `/count` and `/say` teach her nothing.
 - She keeps her theory while it foresees each lesson, and otherwise starts again from all the words,
   whatever order they came in. Accepting an offer to pile up words changes just that one rule.
@@ -84,3 +86,17 @@
   spaces around it and the four invisible characters are dropped. My notes go to the new file too.
 - On a failing disk, a `/save` that she says she couldn't write may leave a whole notebook under
   that name. She doesn't remove it, and doesn't use it.
+
+## Other rules for tables
+- The first two words after `/table` are its numbers, and the rest is the file's name. So
+  `/table 1 10 000 t.tsv` writes ten names in “000 t.tsv”.
+- Rule 2 holds for a table. Its warnings come after her report, one for each shared name, and are
+  never in the file.
+- If she can't write a table, she gives no warnings and doesn't say where it would have stopped.
+- She can't write a table over a file that she can't read, or that changes while she's replacing it.
+- A table is replaced whole or not at all. On a failing disk, one that she says she couldn't write
+  may be there all the same.
+- A file counts as a notebook if it has a word line, a note or her `@seal` line, even among lines
+  that would stop her opening it. Her own counts under any path, even while it's empty or missing.
+- A table's line for a name that begins with `=` reads as a word line too. Such a table counts as a
+  notebook only if all its lines read that way.

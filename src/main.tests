@@ -379,7 +379,7 @@ test "an edit is noticed at any point up to her last look at the file" with scen
     }
 
     // These come between that look and the rename. An editor takes no lock, so there's no way to
-    // do both in one step (see NOTES.md).
+    // do both in one step (see the limits in README.md).
     expect lost_at == [12, 13, 14, 15, 16]
   })
 }
