@@ -13,6 +13,7 @@ pub data Range { low: Number, high: Number }
 pub fn Range.only(number: Number) -> Range { Range { low: number, high: number } }
 pub fn Range.has(self, number: Int) -> Bool { @low <= number <= @high }
 pub fn Range.is_single(self) -> Bool { @low == @high }
+pub fn Range.size(self) -> Int { @high - @low + 1 }
 
 // The ways to build a number. The examples have a unit of five. Among rules that have the same
 // unit, the operations are tried in this order.
