@@ -17,6 +17,7 @@ import ../command
 import ./grammar { Grammar, Word }
 import ./learning
 import ./rule { Number, Rule }
+import ./sheet
 
 // She goes on from the first untaught number at or after `gate`.
 pub data Page { notes: List<Text> = [], language: Grammar = Grammar(), gate: Number = 1 }
@@ -105,5 +106,25 @@ fn read_line(bytes: [u8], line: Int) -> Line {
     :agree => :blank
     :teach(number, word) => :lesson(number, word)
     else => fail BadLine { line, reason: not_a_lesson }
+  }
+}
+
+// Whether a file has anything that a notebook keeps, even among lines that would stop her.
+internal fn is_notebook(contents: [u8]) -> Bool {
+  lines = contents.lines()
+  if not lines.any(line => is_kept(line)) { return false }
+
+  // In a table, the line for a name that begins with = reads as a word line too.
+  is_table = lines.all(line => sheet.is_row(line)) and not lines.all(line => is_kept(line))
+  not is_table
+}
+
+fn is_kept(line: [u8]) -> Bool {
+  // An editor may have saved it in another encoding.
+  found = read_line(line.utf8_lossy().bytes, 1) catch _ { return false }
+  match found {
+    :blank => false
+    :note(_) | :lesson(_, _) => true
+    :hers(text) => text.starts_with("@seal ")
   }
 }

@@ -19,3 +19,9 @@ internal fn write(language: Grammar, numbers: Range) -> Sheet {
 
   sheet
 }
+
+// Whether the line begins as a table's does.
+internal fn is_row(line: [u8]) -> Bool {
+  (digits, name) = line.cut('\t')
+  name is not none and digits.parse_digits(10) is not none
+}
