@@ -1,7 +1,9 @@
 // Makes sense of one line that the inventor typed.
 import unicode
 import ./theory/grammar { Word, has_bracket }
-import ./theory/rule { Number, clings, largest }
+import ./theory/rule { Number, Range, clings, largest }
+
+const max_table_size = 10_000
 
 pub type Command =
   | agree         // an empty line
@@ -12,6 +14,7 @@ pub type Command =
   | gate(Number)
   | forget(Number)
   | save(Text)  // a file's name
+  | tabulate(Range, Text)
   | undo
   | count
   | grammar
@@ -24,6 +27,7 @@ pub type Mistake =
   | not_a_flock
   | no_words
   | no_file
+  | bad_range
   | loose_accent
   | bracket
   | unknown_command
@@ -33,6 +37,7 @@ pub table explain(mistake: Mistake) -> Text {
   :not_a_flock     => "I need a flock size there, in plain digits, from 1 to {largest.with_commas()}."
   :no_words        => "I need some words there."
   :no_file         => "I need a file name there."
+  :bad_range       => "A table runs upward, and has at most {max_table_size.with_commas()} numbers."
   :loose_accent    => "I can't pronounce an accent that has no letter before it."
   :bracket         => "I use square brackets in my grammar, so a name can't have them."
   :unknown_command => "I don't know that command. /help lists them."
@@ -49,11 +54,14 @@ pub const help = """
     /undo         take back the last thing you taught or had me forget
     /grammar      have me write down your grammar
     /rhyme        have me recite a counting rhyme
+    /table 1 100 FILE
+                  have me write those numbers and their names in a file, for a spreadsheet
     /save FILE    have me keep this game in a new notebook from now on
     /quit         finish, with the grammar and the rhyme
   A notebook is a text file with a line such as 12 = WORDS for each word, and I write every change
   in it. Start me with its name to come back to your language, or to begin a new one. Between games
   you may edit it, and add notes on lines that begin with #. The lines that begin with @ are mine.
+  A table has up to 10,000 numbers. It replaces a file that's already there, but never a notebook.
   """
 
 pub fn parse(line: [u8]) -> Command {
@@ -61,7 +69,8 @@ pub fn parse(line: [u8]) -> Command {
   text = tidy(typed)
   if text.chars.any(c => c.is_unsafe_to_print()) { fail Mistake.unreadable }
   if text.is_empty() { return :agree }
-  if text.cut(' ').0 == "/save" { return :save(parse_file_name(typed)) }
+  if text.cut(' ').0 == "/save" { return :save(parse_file_name(typed, after_words: 1)) }
+  if text.cut(' ').0 == "/table" { return parse_table(text, typed) }
   if text.strip_prefix("/") is some(order) { return parse_order(order) }
   if is_numeral(text) { return :say(parse_number(text)) }
 
@@ -100,10 +109,23 @@ fn parse_order(text: Str) -> Command {
   }
 }
 
+// `text` is the line that was typed, once it's tidied.
+fn parse_table(text: Str, typed: Str) -> Command {
+  [_, first, last, ..] = unicode.words(text) else fail Mistake.not_a_flock
+  numbers = Range { low: parse_number(first), high: parse_number(last) }
+  name = parse_file_name(typed, after_words: 3)
+  if not (1 <= numbers.size() <= max_table_size) { fail Mistake.bad_range }
+  :tabulate(numbers, name)
+}
+
 // A file's name isn't tidied as a word is, since that could make it another file's.
-fn parse_file_name(typed: Str) -> Text {
+fn parse_file_name(typed: Str, after_words: Size) -> Text {
   line = visible(typed)
-  name = unicode.trim(unicode.trim(line).trim_prefix("/save"))
+  var name = unicode.trim(line)
+  for word in unicode.words(line).first_items(after_words) {
+    name = unicode.trim(name.trim_prefix(word))
+  }
+
   if name.is_empty() { fail Mistake.no_file }
   if name.chars.any(c => c.is_unsafe_to_print()) { fail Mistake.unreadable }
   name

@@ -23,6 +23,28 @@ test "a file's name is taken as it's typed" {
   expect parse("/saved") fails Mistake.unknown_command
 }
 
+test "/table takes two numbers, and then a file's name as it's typed" {
+  expect parse(each("/table 5 1,000 t.tsv", " /ta\u{ad}ble\t5\u{a0} 1000\u{2003}t\u{200b}.tsv "))
+    == :tabulate(Range { low: 5, high: 1000 }, "t.tsv")
+
+  expect parse("/table 1 1 1 1  fu\u{308}nf [2]")
+    == :tabulate(Range.only(1), "1 1  fu\u{308}nf [2]")
+  expect parse("/table 2 10,001 t") == :tabulate(Range { low: 2, high: 10_001 }, "t")
+  expect parse("/table 1 2 a\tb") fails Mistake.unreadable
+  expect parse("/tables 1 2 t") fails Mistake.unknown_command
+}
+
+test "/table is refused for its numbers, then for its file, and then for its range" {
+  expect parse(
+    "/table {each("", "5", "5 t", "0 5", "5 0 t", "1 1,00 t", "1 {largest}0 t")}"
+  ) fails Mistake.not_a_flock
+
+  expect parse("/table {each("1 2", "8 5", "1 10,001 \u{feff}")}") fails Mistake.no_file
+  expect parse(
+    "/table {each("2 1", "1 10,001", "1 {largest}", "{largest} 1")} t"
+  ) fails Mistake.bad_range
+}
+
 test "almost any text can be a name" {
   expect parse("a = b") == :answer("a = b")
   expect parse("2 = 10") == :teach(2, "10")
@@ -109,6 +131,7 @@ table Piece | text: Str {
   read      | "/read "
   undo      | "/undo"
   save      | "/save "
+  tabulate  | "/table 1 "
 }
 
 fn outcome(line: Str) -> (Command?, Mistake?) {

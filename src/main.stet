@@ -13,8 +13,9 @@ data Options {
 
 Options is cli.Cli { notebook as "NOTEBOOK" }
 
-// A file is only ever written whole, as a notebook's next version or under a name that's free.
-claim never uses files except [files.read, Notebook.keep, notebook.create]
+// A file is only ever written whole: as a notebook's next version, under a name that's free, or as
+// a table.
+claim never uses files except [files.read, Notebook.keep, notebook.create, notebook.write_table]
 
 fn converse(edit keeper: Shepherd) {
   // Each answer is printed whole, and nothing else is.

@@ -396,3 +396,136 @@ test "an edit is noticed while she waits for a slow disk" with scenarios {
     expect read_file("a.txt") == "1 = ka\n25 = bel\n"
   })
 }
+
+test "/table writes a line for each number, and teaches her nothing" with scenarios {
+  in_empty_folder(() => {
+    game = start_command("")
+    _ = type_lines(game, fives)
+    expect type_lines(game, "/table 5 8 hill table.tsv\n")
+      == "I've written 4 names in hill table.tsv.\n{guess_at_seven}"
+
+    expect read_file("hill table.tsv") == "5\than\n6\than ka\n7\than mi\n8\than su\n"
+    expect type_lines(game, "/forget 8\n").starts_with("You haven't taught me 8.\n")
+  })
+}
+
+test "a table is made afresh under the same name, and isn't a change to undo" with scenarios {
+  in_empty_folder(() => {
+    game = start_command(each("", "a.txt"))
+    _ = type_lines(game, "{fives}/table 1 20 t.tsv\n12 = dozo\n/table 11 13 t.tsv\n")
+    rows = "11\tmi han ka\n12\tdozo\n13\tmi han su\n"
+    expect read_file("t.tsv") == rows
+    expect type_lines(game, "/undo\n").starts_with("Very well, 12 is as it was.\n")
+    expect quit(game) == 0 and read_file("t.tsv") == rows
+  })
+}
+
+test "a table stops where she needs a word, and isn't written if that's at once" with scenarios {
+  in_empty_folder(() => {
+    game = start_command("")
+    _ = type_lines(game, "{fives}60\n")
+    expect type_lines(game, "/table 23 30 t.tsv\n")
+      == "I've written 2 names in t.tsv.\nI stop at 25, which needs a new word.\n{guess_at_seven}"
+
+    for name in ["t.tsv", "u.tsv", "nowhere/t.tsv"] {
+      expect type_lines(game, "/table 27 30 {name}\n")
+        == "I stop at 27, which needs a new word.\n{guess_at_seven}"
+    }
+
+    expect read_file("t.tsv") == "23\tlo han su\n24\tlo han lo\n" and read_file("u.tsv") is none
+  })
+}
+
+test "a refused /table leaves her question, and one that fails drops it" with scenarios {
+  in_empty_folder(() => {
+    before = main_host().edit_disk(disk => disk.files.keys())
+    game = start_command("")
+    _ = type_lines(game, fives)
+    question = type_lines(game, "60\n")
+    expect question.starts_with(question_for_sixty)
+
+    bad_number = type_lines(game, "/gate 0\n")
+    expect bad_number.ends_with(question)
+    for line in ["/table", "/table 0 5 t.tsv", "/table 5 t.tsv"] {
+      expect type_lines(game, "{line}\n") == bad_number
+    }
+
+    expect type_lines(game, "/table 8 5\n") == "I need a file name there.\n{question}"
+    for line in ["/table 8 5 t.tsv", "/table 1 10,001 t.tsv"] {
+      expect type_lines(game, "{line}\n")
+        == "A table runs upward, and has at most 10,000 numbers.\n{question}"
+    }
+
+    expect type_lines(game, "/table 1 5 nowhere/t.tsv\n")
+      == "I couldn't write nowhere/t.tsv.\n{guess_at_seven}"
+
+    expect quit(game) == 0 and main_host().edit_disk(disk => disk.files.keys()) == before
+  })
+}
+
+test "the largest number has a table of its own" with scenarios {
+  in_empty_folder(() => {
+    input =
+      "9223372036854775807 = end\n/table 9,223,372,036,854,775,807 9223372036854775807 t.tsv\n"
+    expect run_command("", input: input).stdout
+      .contains("I've written 1 name in t.tsv.\n\nSheep 1.")
+    expect read_file("t.tsv") == "9223372036854775807\tend\n"
+  })
+}
+
+test "she warns of a shared name in a table, but not in the file" with scenarios {
+  in_empty_folder(() => {
+    game = start_command("")
+    _ = type_lines(game, "{fives}5001 = lo han ka\n")
+    expect type_lines(game, "/table 21 25 t.tsv\n")
+      == "I've written 4 names in t.tsv.\nI stop at 25, which needs a new word.\n"
+        + "Careful! “lo han ka” is ambiguous: it could be 21 or 5,001.\n{guess_at_seven}"
+
+    expect read_file("t.tsv") == "21\tlo han ka\n22\tlo han mi\n23\tlo han su\n24\tlo han lo\n"
+    expect type_lines(game, "/table 21 25 nowhere/t.tsv\n")
+      == "I couldn't write nowhere/t.tsv.\n{guess_at_seven}"
+  })
+}
+
+fn spared(name: Str) -> Text {
+  "I couldn't write {name}.\nThat's a notebook, so I've left it alone.\n{guess_at_seven}"
+}
+
+test "a table never replaces a notebook, whether or not it's hers" with scenarios {
+  in_empty_folder(() => {
+    write_file("draft.txt", "# to do\n1 = un\noops\n")
+    game = start_command("old.txt")
+    _ = type_lines(game, "{fives}/save a.txt\n")
+    for name in ["a.txt", "./a.txt", "old.txt", "draft.txt"] {
+      before = contents_of(name.trim_prefix("./"))
+      expect type_lines(game, "/table 1 5 {name}\n") == spared(name)
+      expect read_file(name.trim_prefix("./")) == before
+    }
+
+    _ = type_lines(game, "\n")
+    expect quit(game) == 0 and contents_of("a.txt").contains("\n7 = han mi\n")
+  })
+}
+
+test "a table doesn't take the place of a notebook that she has yet to write" with scenarios {
+  in_empty_folder(() => {
+    game = start_command("a.txt")
+    main_host().set_disk_fault(:full)
+    _ = type_lines(game, fives)
+    main_host().set_disk_fault(:ok)
+    name = each("a.txt", "./a.txt")
+    expect type_lines(game, "/table 1 5 {name}\n") == spared(name)
+    expect quit(game) == 0 and my_lines("a.txt") == list
+  })
+}
+
+test "a table replaces any other file, even a table whose names look like a notebook's lines"
+    with scenarios {
+  in_empty_folder(() => {
+    write_file("t.tsv", each("", "shopping"))
+    _ = run_command("", input: "# a\n= b\n@seal c\n/table 1 3 t.tsv\n")
+    expect read_file("t.tsv") == "1\t# a\n2\t= b\n3\t@seal c\n"
+    _ = run_command("", input: "ka\n/table 1 3 t.tsv\n")
+    expect read_file("t.tsv") == "1\tka\n"
+  })
+}

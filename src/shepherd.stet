@@ -9,7 +9,7 @@ import ./theory/outlook { Clash, looks_clear, persists }
 import ./reaction
 import ./theory/reading
 import ./rhyme
-import ./theory/rule { Number }
+import ./theory/rule { Number, Range }
 import ./theory/speech { Speech }
 import ./write_up
 
@@ -114,10 +114,11 @@ fn Shepherd.respond(edit self, edit speech: Speech, order: Command) {
     }
   }
 
-  // Without a notebook, only /save writes anything.
-  claim never uses files except [Notebook.keep, notebook.create]
+  // Without a notebook, only /save and /table write anything.
+  claim never uses files except [Notebook.keep, notebook.create, notebook.write_table]
   claim if old @notebook is none { Notebook.keep never called }
   claim if order is not :save(_) { notebook.create never called }
+  claim if order is not :tabulate(_, _) { notebook.write_table never called }
 
   changes = @history.size
   @obey(edit speech, order)
@@ -161,7 +162,9 @@ fn Shepherd.obey(edit self, edit speech: Speech, order: Command) {
   // Only /quit ends the game.
   claim @has_left == (old @has_left or order is :quit)
 
-  if order is :read(_) | :gate(_) | :count | :grammar | :rhyme | :quit { @errand = none }
+  if order is :read(_) | :gate(_) | :count | :tabulate(_, _) | :grammar | :rhyme | :quit {
+    @errand = none
+  }
 
   match order {
     :agree => @agree(edit speech)
@@ -183,6 +186,7 @@ fn Shepherd.obey(edit self, edit speech: Speech, order: Command) {
     :save(name) => @save(edit speech, name)
     :help => speech.say(command.help)
     :count => @count_ahead(edit speech)
+    :tabulate(numbers, name) => @write_table(edit speech, numbers, name)
     :grammar => @write_grammar(edit speech)
     :rhyme => rhyme.recite(edit speech, @language)
     :quit => @leave(edit speech)
@@ -337,12 +341,30 @@ fn Shepherd.read(self, edit speech: Speech, word: Word) {
 fn Shepherd.count_ahead(self, edit speech: Speech) {
   for offset in 0..counted_ahead {
     number = Number(@gate.checked_add(offset) else return)
-    digits = number.with_commas()
-    name = speech.name(@language, number)
-      else return speech.say("I stop at {digits}, which needs a new word.")
-
-    speech.say("{digits.pad_start(5)}  {name}")
+    name = speech.name(@language, number) else return speech.say(stop_at(number))
+    speech.say("{number.with_commas().pad_start(5)}  {name}")
   }
+}
+
+fn stop_at(number: Int) -> Text { "I stop at {number.with_commas()}, which needs a new word." }
+
+fn Shepherd.write_table(self, edit speech: Speech, numbers: Range, name: Str) {
+  size = notebook.write_table(name, @notebook, @language, numbers) catch e {
+    speech.say("I couldn't write {name}.")
+    if e is notebook.IsNotebook(_) { speech.say("That's a notebook, so I've left it alone.") }
+    return
+  }
+
+  // The file has no room for warnings, so she reads each name back and gives them here.
+  for offset in 0..size { _ = speech.name(@language, Number(numbers.low + offset)) }
+
+  var report = List<Text>()
+  if size > 0 {
+    report.push("I've written {size.with_noun("name")} in {name}.")
+  }
+
+  if size < numbers.size() { report.push(stop_at(numbers.low + size)) }
+  speech.say(report.join("\n"))
 }
 
 fn Shepherd.write_grammar(edit self, edit speech: Speech) {

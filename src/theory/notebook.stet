@@ -1,11 +1,12 @@
-// The file that she keeps a language in. No other module opens a file, so no other can get a name
-// from one.
+// The file that she keeps a language in, and the tables that she writes. No other module opens a
+// file, so no other can get a name from one.
 import file_changes { Snapshot }
 import io
 import system
 import ./grammar { Grammar }
 import ./page { Page }
-import ./rule { Number }
+import ./rule { Number, Range }
+import ./sheet
 
 pub type Notebook {
   path: Path,
@@ -96,4 +97,25 @@ fn Notebook.replace_with(edit self, contents: [u8]) {
   (@seen, @attempt) = (found.bytes, contents)
   found.replace_if_unchanged(@path, contents)
   (@seen, @attempt) = (contents, none)
+}
+
+// A table would have taken the place of a notebook.
+pub type IsNotebook {}
+
+// Writes a table in place of any file of that name but a notebook, and returns how many names it
+// has. If that's none, it writes nothing.
+pub fn write_table(name: Str, hers: Notebook?, language: Grammar, numbers: Range) -> Size {
+  rows = sheet.write(language, numbers)
+  if rows.size == 0 { return 0 }
+
+  path = system.any_path(name)  // The player typed it, and may keep a table anywhere.
+
+  // Unlike `is_same_file`, this knows her notebook's place even while the file is missing.
+  if hers is some(book) and io.is_within(path, book.path) { fail IsNotebook {} }
+
+  found = file_changes.snapshot(path)
+  if found.bytes is some(contents) and page.is_notebook(contents) { fail IsNotebook {} }
+
+  found.replace_if_unchanged(path, rows.text.bytes)
+  rows.size
 }
