@@ -93,10 +93,12 @@
 - Rule 2 holds for a table. Its warnings come after her report, one for each shared name, and are
   never in the file.
 - If she can't write a table, she gives no warnings and doesn't say where it would have stopped.
-- She can't write a table over a file that she can't read, or that changes while she's replacing it.
+- She can't write a table over a folder, a pipe, a device, a file that she can't read, or one that
+  changes while she's replacing it.
 - A table is replaced whole or not at all. On a failing disk, one that she says she couldn't write
   may be there all the same.
 - A file counts as a notebook if it has a word line, a note or her `@seal` line, even among lines
-  that would stop her opening it. Her own counts under any path, even while it's empty or missing.
+  that would stop her opening it, unless it's binary (not UTF-8, and with a zero byte). Her own
+  counts even while it's empty or missing, though she doesn't know a link to a missing one.
 - A table's line for a name that begins with `=` reads as a word line too. Such a table counts as a
   notebook only if all its lines read that way.

@@ -515,6 +515,7 @@ test "a table doesn't take the place of a notebook that she has yet to write" wi
     main_host().set_disk_fault(:ok)
     name = each("a.txt", "./a.txt")
     expect type_lines(game, "/table 1 5 {name}\n") == spared(name)
+    expect type_lines(game, "/table 1 5 a.txt/t\n") == "I couldn't write a.txt/t.\n{guess_at_seven}"
     expect quit(game) == 0 and my_lines("a.txt") == list
   })
 }

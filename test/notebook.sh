@@ -1,5 +1,6 @@
 #!/bin/sh
-# Opens, changes and reopens a notebook of 10,000 words with the built program, $PROGRAM.
+# Opens, changes and reopens a notebook of 10,000 words with the built program, $PROGRAM, and makes
+# tables from it.
 set -eu
 
 expect_text() {
@@ -22,6 +23,32 @@ awk '
     for (n = 1; n <= 10000; n++) print n " = " english(n)
   }
 ' > english.txt
+
+# She builds the largest table from the first 2,100 words, and leaves their notebook as it is.
+tab=$(printf '\t')
+sed "s/ = /$tab/" english.txt > expected.tsv
+head -n 2100 english.txt > words.txt
+cp words.txt e.txt
+echo '/table 1 10,000 e.tsv' | timeout 10 "$PROGRAM" e.txt > out
+expect_text out "I've written 10,000 names in e.tsv."
+cmp e.tsv expected.tsv
+cmp e.txt words.txt
+
+# The next lesson goes in the notebook, and not in the table.
+printf '%s\n' '/table 1 10,000 e.tsv' '' | timeout 10 "$PROGRAM" e.txt > out
+expect_text e.txt '2101 = two thousand one hundred and one'
+cmp e.tsv expected.tsv
+
+# A table doesn't replace the notebook under another name, and she doesn't wait on a pipe.
+cp e.txt words.txt
+ln -s e.txt link
+ln e.txt twin
+mkfifo pipe
+for name in link twin "$PWD/e.txt" pipe; do
+  echo "/table 1 5 $name" | timeout 10 "$PROGRAM" e.txt > out
+  expect_text out "I couldn't write $name."
+  cmp e.txt words.txt
+done
 
 # With none of her own lines, she has to find the rules from the words alone.
 printf '%s\n' '' '/gate 54,321' | timeout 10 "$PROGRAM" english.txt > out

@@ -109,9 +109,10 @@ pub fn write_table(name: Str, hers: Notebook?, language: Grammar, numbers: Range
   if rows.size == 0 { return 0 }
 
   path = system.any_path(name)  // The player typed it, and may keep a table anywhere.
+  if hers is some(book) and is_same_place(path, book.path) { fail IsNotebook {} }
 
-  // Unlike `is_same_file`, this knows her notebook's place even while the file is missing.
-  if hers is some(book) and io.is_within(path, book.path) { fail IsNotebook {} }
+  // Reading a pipe or a device might never end.
+  if io.stat(path) is some(stat) and stat.kind is not :file { fail io.error(path, :not_file) }
 
   found = file_changes.snapshot(path)
   if found.bytes is some(contents) and page.is_notebook(contents) { fail IsNotebook {} }
@@ -119,3 +120,6 @@ pub fn write_table(name: Str, hers: Notebook?, language: Grammar, numbers: Range
   found.replace_if_unchanged(path, rows.text.bytes)
   rows.size
 }
+
+// Unlike `io.is_same_file`, this works while the file is missing.
+fn is_same_place(a: Path, b: Path) -> Bool { io.is_within(a, b) and io.is_within(b, a) }

@@ -111,6 +111,9 @@ fn read_line(bytes: [u8], line: Int) -> Line {
 
 // Whether a file has anything that a notebook keeps, even among lines that would stop her.
 internal fn is_notebook(contents: [u8]) -> Bool {
+  // A file that isn't text may have such lines by chance.
+  if contents.has(0) and contents.utf8() is none { return false }
+
   lines = contents.lines()
   if not lines.any(line => is_kept(line)) { return false }
 

@@ -144,6 +144,7 @@ test "a file with a word, a note or her seal is a notebook, even if she couldn't
   text = each(
     write([], Grammar(), 7),
     "1 = ka",
+    "1 = ka\n\u{0}",
     "1\t= ka\n2\t= mi\n",
     "1\t= ka\nmi\n",
     "\u{feff}# hill dialect\r\n",
@@ -169,5 +170,5 @@ test "a table isn't a notebook, and nor is a file with nothing of a notebook's" 
   )
 
   expect not is_notebook(text.bytes)
-  expect not is_notebook([0xff, 0, 0xfe])
+  expect not is_notebook(concat([[0xff, 0, 0xfe], "\n#\n5=x\n"]))
 }
