@@ -530,3 +530,53 @@ test "a table replaces any other file, even a table whose names look like a note
     expect read_file("t.tsv") == "1\tka\n"
   })
 }
+
+const short_table = "1\tka\n2\tmi\n"
+
+test "whatever fails, a table is the old one or the new, and the notebook stays" with scenarios {
+  in_empty_folder(() => {
+    write_file("a.txt", list)
+    write_file("t.tsv", "1\tun\n")
+    game = simulate(() => run_command("a.txt", input: "/table 1 2 t.tsv\n/table 1 2 a.txt\n"))
+    expect read_file("a.txt") == list
+    expect read_file("t.tsv") == short_table
+      or read_file("t.tsv") == "1\tun\n" and not game.stdout.contains("I've written")
+  })
+}
+
+test "if the disk is full, the old table stays and the game goes on" with scenarios {
+  in_empty_folder(() => {
+    game = start_command("")
+    _ = type_lines(game, "{fives}/table 1 2 t.tsv\n")
+    main_host().set_disk_fault(:full)
+    expect type_lines(game, "/table 1 30 t.tsv\n") == "I couldn't write t.tsv.\n{guess_at_seven}"
+    expect quit(game) == 0 and read_file("t.tsv") == short_table
+  })
+}
+
+test "a table loses no word that another game writes down at the same time" with scenarios {
+  in_empty_folder(() => {
+    commands = ["", "a.txt"]
+    inputs = ["ka\nmi\n/table 1 2 a.txt\n", "3 = su\n"]
+    games = simulate(only: [], () => {
+      tasks.map_index(2, at => run_command(commands[at], input: inputs[at]))
+    })
+
+    is_kept = games[1].exit_code == 0
+    expect my_lines("a.txt") == if is_kept { "3 = su\n" } else { short_table }
+    expect games[0].stdout.contains("I couldn't write a.txt.") == is_kept
+  })
+}
+
+test "a note is noticed while a table waits for a slow disk" with scenarios {
+  in_empty_folder(() => {
+    write_file("t.tsv", "1\tun\n")
+    main_host().set_disk_fault(:slow(10s))
+    game = start_command("")
+    expect not type_lines(game, "ka\n/table 1 1 t.tsv\n").contains("t.tsv")
+    write_file("t.tsv", "# mine\n")
+    game.close_input()
+    expect game.wait_for_exit(1m) == 0 and game.stdout().contains("I couldn't write t.tsv.\n")
+    expect read_file("t.tsv") == "# mine\n"
+  })
+}

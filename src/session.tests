@@ -490,3 +490,42 @@ test "words that she builds from odd pieces come back from the notebook" (
 
   expect Shepherd.with_notebook("notebook.txt").language == game.keeper.language
 }
+
+// The table has what she says when she's asked for each number, and she warns of the same names.
+test "a table has just the names that she'd say, and changes nothing" (
+  opening: Opening,
+  moves: FewMoves,
+  first: Flock,
+  more: Repeats,
+) with Fs, Disk, FileInfo, FileControl = FakeDisk.new() {
+  set_time_limit(120s)
+  var game = Game(opening)
+  for move in moves { game.play(move) }
+
+  last = first.size + min(more, largest - first.size)
+  var rows = List<Text>(), report = List<Text>(), warnings = List<Text>(), twin = copy game.keeper
+  for number in first.size..=last {
+    said = twin.hear("{number}".bytes).cut_text("\n\n").0.lines().map(line => "{line}")
+    name = between(said[0], " sheep: “", "”") else {
+      report.push("I stop at {number.with_commas()}, which needs a new word.")
+      break
+    }
+
+    rows.push("{number}\t{name}\n")
+    for warning in said[1..] { warnings.push_unique(warning) }
+  }
+
+  if rows.size > 0 {
+    report.insert(0, "I've written {rows.size.with_noun("name")} in t.tsv.")
+  }
+
+  Fs.files["t.tsv"] = copy "1\told\n".bytes
+  twin = copy game.keeper
+  game.look("/table {first.size} {last} t.tsv")
+  expect Fs.files["t.tsv"].utf8() == if rows.is_empty() { "1\told\n" } else { rows.join("") }
+  expect game.reply.cut_text("\n\n").0 == (report + warnings).join("\n")
+
+  // She goes on as she would after /count.
+  expect question_in(game.reply) == question_in(twin.hear("/count".bytes))
+  expect game.keeper.hear("/undo".bytes) == twin.hear("/undo".bytes)
+}
