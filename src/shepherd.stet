@@ -149,6 +149,9 @@ fn Shepherd.obey(edit self, edit speech: Speech, order: Command) {
     is_untouched(old self, self)
   }
 
+  // A table drops her question, and changes nothing else.
+  claim if order is :tabulate(_, _) { identical(self, Shepherd { ..old self, errand: none }) }
+
   // Every change can be taken back, and /undo takes back the last.
   claim if order is :undo {
     is_undone(old self, self)
@@ -349,6 +352,11 @@ fn Shepherd.count_ahead(self, edit speech: Speech) {
 fn stop_at(number: Int) -> Text { "I stop at {number.with_commas()}, which needs a new word." }
 
 fn Shepherd.write_table(self, edit speech: Speech, numbers: Range, name: Str) {
+  // Every name that she writes is read back.
+  claim after notebook.write_table returned written {
+    Speech.read_back(language: @language, first: numbers.low, size: written) called
+  }
+
   size = notebook.write_table(name, @notebook, @language, numbers) catch e {
     speech.say("I couldn't write {name}.")
     if e is notebook.IsNotebook(_) { speech.say("That's a notebook, so I've left it alone.") }
@@ -356,7 +364,7 @@ fn Shepherd.write_table(self, edit speech: Speech, numbers: Range, name: Str) {
   }
 
   // The file has no room for warnings, so she reads each name back and gives them here.
-  for offset in 0..size { _ = speech.name(@language, Number(numbers.low + offset)) }
+  speech.read_back(@language, numbers.low, size)
 
   var report = List<Text>()
   if size > 0 {

@@ -105,6 +105,22 @@ pub type IsNotebook {}
 // Writes a table in place of any file of that name but a notebook, and returns how many names it
 // has. If that's none, it writes nothing.
 pub fn write_table(name: Str, hers: Notebook?, language: Grammar, numbers: Range) -> Size {
+  // If she counts any names, the file that was named has been given just their lines.
+  claim if succeeds and result > 0 {
+    any Snapshot.replace_if_unchanged(_, path, saved, _) returned _ {
+      path == system.any_path(name) and sheet.rows(language, numbers.low, result) == saved
+    }
+  }
+
+  claim if succeeds { result == sheet.write(language, numbers).size }
+  claim if succeeds and result == 0 { Snapshot.replace_if_unchanged never called }
+
+  // She replaces only what she has read, and found to be no notebook.
+  claim never uses files except [files.read, Snapshot.replace_if_unchanged]
+  claim before Snapshot.replace_if_unchanged(expected, _, _, _) {
+    if expected.bytes is some(contents) { not page.is_notebook(contents) }
+  }
+
   rows = sheet.write(language, numbers)
   if rows.size == 0 { return 0 }
 

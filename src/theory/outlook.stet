@@ -8,7 +8,7 @@ const horizon = 1000
 // Two numbers that have the same name.
 pub type Clash { internal name: Text, internal first: Number, internal second: Number }
 
-spec fn sound_alike(language: Grammar, a: Number, b: Number) -> Bool {
+internal spec fn sound_alike(language: Grammar, a: Number, b: Number) -> Bool {
   a != b
     and spoken(language, a, max_levels) is some(name)
     and spoken(language, b, max_levels) == name

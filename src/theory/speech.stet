@@ -2,7 +2,7 @@
 // reads it back and adds a warning if it could be misheard.
 import ./doubt { Doubt, complaint, doubt_about, is_about, tells }
 import ./grammar { Grammar, is_called }
-import ./outlook { Clash }
+import ./outlook { Clash, sound_alike }
 import ./rule { Number }
 
 // It can't be copied, so a warning can't go to a copy that's never printed.
@@ -62,6 +62,33 @@ pub fn Speech.name(edit self, language: Grammar, number: Number) -> Text? {
   found = doubt_about(language, name) else return name
   if @warned.add(found) { @warnings.add("{found.warning()}\n") }
   name
+}
+
+// Warns of the shared names among `size` numbers from `first` on, without saying the others.
+pub fn Speech.read_back(edit self, language: Grammar, first: Number, size: Size) {
+  claim every number: Number {
+    if first <= number < first + size { is_owned_up(self, language, number) }
+  }
+
+  for offset in 0..size {
+    invariant @warned.has_all(old @warned)
+    invariant every number: Number {
+      if first <= number < first + offset { is_owned_up(self, language, number) }
+    }
+
+    _ = @name(language, Number(first + offset))
+  }
+}
+
+// If another number has this one's name, she has warned of it.
+spec fn is_owned_up(speech: Speech, language: Grammar, number: Number) -> Bool {
+  every other: Number {
+    if sound_alike(language, number, other) {
+      any found in speech.warned {
+        is_called(language, number, found.name) and is_about(found, language, found.name)
+      }
+    }
+  }
 }
 
 // The name in quotes, for a number that's known to have one.
