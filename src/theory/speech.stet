@@ -71,7 +71,6 @@ pub fn Speech.read_back(edit self, language: Grammar, first: Number, size: Size)
   }
 
   for offset in 0..size {
-    invariant @warned.has_all(old @warned)
     invariant every number: Number {
       if first <= number < first + offset { is_owned_up(self, language, number) }
     }
