@@ -32,6 +32,7 @@ Here is part of a game, after `ka`, `mi`, `su`, `lo` and `han` for 1 to 5. Your 
 | `345` or `/say 345` | have her say a number. She asks for any word that she lacks |
 | `/read han mi` | have her read a name back |
 | `/count` | have her count ahead by herself |
+| `/table 1 100 t.tsv` | have her write those numbers and their names in a file, for a spreadsheet |
 | `/gate 100` | skip to that sheep |
 | `/forget 12` | take back a word |
 | `/undo` | take back your last change, and go back to the question that she was asking then |
@@ -68,6 +69,19 @@ A notebook is UTF-8 text, which you may edit between games, or write from nothin
   goes on. She tries again at each change and at the finish, and exits with 1 if the notebook is
   still behind. `/save` keeps the game in another file.
 
+## Tables
+`/table 1 100 FILE` writes a line for each number from the first to the last: the number without
+commas, a tab, and her name for it. The file is UTF-8, and has nothing else in it. A table runs
+upward, and has at most 10,000 numbers. It needs no notebook, teaches her nothing and isn't a change
+for `/undo`.
+
+- It ends just before a number that she can't name, and she says so. If that's the first number, she
+  writes nothing.
+- If a name in it could be another number's too, she warns you in her answer.
+- It replaces a file that's already there, but not a notebook: neither her own, nor any text file
+  that has a word line or a `#` note. She then says that she couldn't write it, and the game goes on,
+  as it does after any write that fails.
+
 ## Limits
 - She masters languages that are built by adding, multiplying, repeating and falling short. She
   doesn't master place value (12 as "one two"), counting toward the next ten (21 as "one of the
@@ -78,7 +92,10 @@ A notebook is UTF-8 text, which you may edit between games, or write from nothin
   The grammar that she writes doesn't mention that limit.
 - She compares a notebook with what she last saw just before she replaces it. What an editor saves
   in the instant between the two is lost. Two games take turns, so that can't happen between them.
-- If she's killed as she writes, a hidden draft may be left beside the notebook until a later write.
+  The same goes for a file that a table replaces, which she first reads whole into memory.
+- If she's killed as she writes, a hidden draft may be left beside the file until a later write.
+- A table's names aren't quoted or escaped. If one begins with `=` or `"`, or looks like a number,
+  have the spreadsheet take that column as plain text.
 - She drops four invisible characters from every line: U+200B, U+2060, U+FEFF and U+00AD. Joiners
   (U+200C and U+200D) and variation selectors are spelling, so they still tell names apart. Two
   names that differ only in those may look the same, and get no warning.
@@ -124,14 +141,28 @@ been understood as a command.
   writes brings the game back, and that she tells you when she's behind, is only tested.
 - She replaces a notebook only by a call that first checks the file against what she last read
   there, or wrote or tried to write herself. `/save` only uses a call that needs the name to be
-  free. She writes to files in no other way, and without a notebook only `/save` writes at all.
-  That those calls of Stet's library keep their word is only tested.
+  free. Apart from `/table`, she writes to files in no other way, and without a notebook only
+  `/save` and `/table` write at all. That those calls of Stet's library keep their word is only
+  tested.
+
+**Tables**
+- A table that's written goes to the file that you named. It has each number in turn from the first,
+  beside the very name that she says for it, and nothing else. It ends at the last number, or just
+  before the first that she can't name. With no names, nothing is written.
+- `/table` changes none of her words or rules, nor the gate, nor what `/undo` would take back.
+- Once a table is written, each of its names is read back, and any that's shared gets a warning.
+- A table only replaces a file that she has read and judged not to be a notebook, by the call that
+  first checks that it's unchanged. That she judges rightly, and knows her own notebook's path, is
+  only tested.
 
 ## What's only tested
 - That each line is understood, that each name is printed intact beside the right number, and what
   her questions and her answer to `/read` say. Generated games play every kind of move but `/help`,
-  `/save` and `/quit`, and check each reply's names and warnings by counting through about 200
-  numbers.
+  `/save`, `/table` and `/quit`, and check each reply's names and warnings by counting through about
+  200 numbers.
+- What she says about a table, and which lines she refuses. Tables at the end of generated games are
+  compared with her answers for each number. That a table is replaced whole on a failing disk, and
+  that 10,000 English names take under ten seconds, are tested too.
 - The printed grammar. A reader that has only her text has to rebuild every lesson, name other
   numbers as she does, and be stuck where she is. It's tried on real and generated languages.
   That its square brackets are all hers is tested too, and each word is checked for them as it's
