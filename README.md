@@ -79,8 +79,8 @@ for `/undo`.
   writes nothing.
 - If a name in it could be another number's too, she warns you in her answer.
 - It replaces a file that's already there, but not a notebook: neither her own, nor any text file
-  that has a word line or a `#` note. She then says that she couldn't write it, and the game goes on,
-  as it does after any write that fails.
+  that has a word line or a `#` note. She then says that she couldn't write it, and the game goes
+  on, as it does after any write that fails.
 
 ## Limits
 - She masters languages that are built by adding, multiplying, repeating and falling short. She
@@ -139,11 +139,10 @@ been understood as a command.
 - If she has a notebook, then after any line that changes her words, her rules or the gate, she has
   either written the game as it now stands, or tried and knows that she's behind. That the text she
   writes brings the game back, and that she tells you when she's behind, is only tested.
-- She replaces a notebook only by a call that first checks the file against what she last read
+- She writes down a change only by a call that first checks the file against what she last read
   there, or wrote or tried to write herself. `/save` only uses a call that needs the name to be
-  free. Apart from `/table`, she writes to files in no other way, and without a notebook only
-  `/save` and `/table` write at all. That those calls of Stet's library keep their word is only
-  tested.
+  free. Apart from tables, she writes to files in no other way, and without a notebook only `/save`
+  and `/table` write at all. That those calls of Stet's library keep their word is only tested.
 
 **Tables**
 - A table that's written goes to the file that you named. It has each number in turn from the first,

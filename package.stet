@@ -3,7 +3,7 @@ stet 55 sha384:26ddffcae810c9e652173bd82c143449b901fbec22662ef3d37be99e9c436ea6b
 // All that this program may access. If its code needs more, stet check says what to add.
 limits src/main.stet
   may run nothing
-  may edit anything  // /save takes any path.
+  may edit anything  // /save and /table take any path.
   only src/theory/notebook may use files except files.read
   only src/theory/notebook, src/main may use files.read  // Standard input may be a file.
   only src/theory/notebook may use system.any_path

@@ -152,6 +152,14 @@ fn Shepherd.obey(edit self, edit speech: Speech, order: Command) {
   // A table drops her question, and changes nothing else.
   claim if order is :tabulate(_, _) { identical(self, Shepherd { ..old self, errand: none }) }
 
+  // It's the table that was asked for, in her language as it stands.
+  claim before notebook.write_table(file, _, language, range) {
+    order is :tabulate(numbers, name)
+      and range == numbers
+      and file == name
+      and identical(language, old @language)
+  }
+
   // Every change can be taken back, and /undo takes back the last.
   claim if order is :undo {
     is_undone(old self, self)
