@@ -102,36 +102,33 @@ for `/undo`.
 - A name can't have `[` or `]`, which she uses in her grammar.
 
 ## What's proved
-These hold for any words and rules, and for every call that returns. They begin once a line has
-been understood as a command.
+These hold for any words and rules, once a line has been understood as a command. They don't rule
+out a crash or a long wait, and REVIEWS.md has a language in which she thinks for minutes.
 
 **Your words**
 - Teaching a word records it, `/forget` removes it, and neither changes another taught word. Enter
   changes no word but the one she asked about. Only these and `/undo` change her words or rules
   during a game.
 - `/undo` puts back the words, the rules, the gate and any number that she was trying to say, as
-  they were before the last change, and the same words and rules give the same guesses. With
-  nothing to undo, it changes nothing.
-- A number that has a taught word is always named by it. Any other name is what the first rule that
-  fits builds from the names of its parts, which really do add, multiply or subtract to the number.
+  they were before the last lesson, accepted guess or offer, or `/forget`. Her guesses are then the
+  same too. `/gate` isn't a step that it takes back. With nothing to undo, it changes nothing.
+- A number that has a taught word is always named by it. Any other name is built by one of her rules
+  from the names of its parts, which really do add, multiply or subtract to the number.
 - She finds a word to ask for exactly when she can't name a number, and it's never one she has.
-  When she looks in a number for a part that she lacks, she finds a spoken part that has no name,
-  if there is one. That she ends at the very word that she lacks, and asks for it, is only tested.
+  That it's the very word that she lacks, and that she asks for it, is only tested.
 
 **Ambiguity**
 - Reading a name back finds every number that has that name, and no other. She gives up only if
-  the name, or some stretch of it, is what the words and rules give for two numbers.
-- The code that words her replies can get a number's name only from the function that reads it back.
-  The compiler sees to that, since names are `internal` to src/theory. It does also get a rule's
-  own text, and the name that an exception overrules, as in `(not “han lo”)`. Those aren't read back,
-  and nor are the words in a notebook's file.
-- If another number has a name that she takes, her answer to that line has a warning, and the answer
-  is printed whole. The warning gives the name and all its numbers, or five and a count if there
-  are more than six, or says that she gave up. A name that's not shared gets no warning, unless she
-  gave up reading it.
-- When she looks for clashes after a change, she finds one if any two share a name among the taught
-  numbers, the first thousand and the thousand from the gate on. A clash that she finds is real,
-  and she goes on finding one until all those that she has found in that game are mended. That she
+  her words and rules give that name, or a part of it, to two numbers.
+- Every number's name in her replies has been read back. The compiler sees to that, since names are
+  `internal` to src/theory. A rule's own text isn't read back, nor is the name that an exception
+  overrules, as in `(not “han lo”)`, nor are the words in a notebook's file.
+- If she says a name that another number has too, the same answer has a warning, and is printed
+  whole. The warning gives the name and all its numbers, or five and a count if there are more than
+  six, or says that she gave up. A name that's not shared gets no warning, unless she gave up.
+- When she looks ahead for clashes, she finds one if any two numbers share a name among the taught
+  ones, the first thousand and the thousand from the gate on. A clash that she finds is real, and
+  she goes on finding one until all those that she has found in that game are mended. That she
   looks after each surprise, on coming back and for the grammar, and complains of the first clash,
   is only tested.
 
@@ -139,20 +136,22 @@ been understood as a command.
 - If she has a notebook, then after any line that changes her words, her rules or the gate, she has
   either written the game as it now stands, or tried and knows that she's behind. That the text she
   writes brings the game back, and that she tells you when she's behind, is only tested.
-- She writes down a change only by a call that first checks the file against what she last read
-  there, or wrote or tried to write herself. `/save` only uses a call that needs the name to be
-  free. Apart from tables, she writes to files in no other way, and without a notebook only `/save`
-  and `/table` write at all. That those calls of Stet's library keep their word is only tested.
+- Before she writes down a change, she checks that the file is as she last read it, wrote it or
+  tried to write it. `/save` writes only under a name that's free.
+- She writes no files but notebooks and tables. Without a notebook, only `/save` and `/table` write.
 
 **Tables**
-- A table that's written goes to the file that you named. It has each number in turn from the first,
-  beside the very name that she says for it, and nothing else. It ends at the last number, or just
-  before the first that she can't name. With no names, nothing is written.
+- If she writes a table, it goes to the file that you named. It has each number in turn from the
+  first, beside the very name that she says for it, and nothing else. It ends at the last number, or
+  just before the first that she can't name. With no names, nothing is written.
 - `/table` changes none of her words or rules, nor the gate, nor what `/undo` would take back.
 - Once a table is written, each of its names is read back, and any that's shared gets a warning.
-- A table only replaces a file that she has read and judged not to be a notebook, by the call that
-  first checks that it's unchanged. That she judges rightly, and knows her own notebook's path, is
-  only tested.
+- A table replaces a file only if she has read it, judged it not to be a notebook and checked that
+  it hasn't changed since. That she judges rightly, and knows her own notebook's path, is only
+  tested. She's known to misjudge one that was saved as UTF-16, and replaces it.
+
+For both notebooks and tables, it's only tested that she does write a file when nothing stands in
+her way. So is Stet's library, which makes the last check that a file is unchanged or a name is free.
 
 ## What's only tested
 - That each line is understood, that each name is printed intact beside the right number, and what
