@@ -70,3 +70,85 @@ I tried each of these. They look deliberate, but could hurt.
 - **Names that differ only by a joiner get no warning,** though `ka` and `k`, U+200D, `a` look alike.
 - **A table can take the place of her missing notebook, through a link to it.** She then says that
   someone has changed it, and the game is kept only if you `/save` it.
+
+## 2027-01-09, at 86f5180
+
+The last review mostly counted in order, so I skipped about. I taught English, Japanese, Korean,
+Esperanto and Turkish by their units, and then asked for numbers of up to 19 digits. I played 200
+generated languages that repeat or mix their units, 300 in which I took any offer to pile up words,
+and 1,500 games of scattered lessons and questions. I timed tables of huge numbers in ambiguous
+languages, and tried a file-size limit in place of a full disk, and Ctrl-D, Ctrl-C and an arrow key
+at a terminal. I saw no panic, endless questioning or torn notebook. I ran as root, so a file that
+I have no right to write is still untried. The code hasn't changed, so the two bugs above stand.
+
+### Bugs
+
+**3. After "two hundred" and "two thousand", one more regular word makes her drop a right theory
+and count by twos.** Here is Japanese, counted to 101 and then taught by its round numbers:
+
+    { printf '%s\n' 一 二 三 四 五 六 七 八 九 十 十一 '' '' '' '' '' '' '' '' 二十; yes '' | head -79
+      printf '%s\n' 百 '' '200 = 二百' '1000 = 千' '2000 = 二千' 345 '10000 = 一万' 345
+    } | tmp/main
+
+- She should say “三百四十五” for 345 both times. The language only adds and multiplies, so once she
+  has guessed it she needs no more corrections (rule 5). She foresaw both 200 and 2,000, and if
+  those two lessons are left out, she names every number below 10,000 rightly.
+- At 10,000 she said "I think you count by twos, tens and hundreds", and dropped her rules for
+  multiplying hundreds and thousands. 345 became “二百五十四十五”, and 9,500 of the numbers below
+  10,000 were wrong. Her grammar lists 4, 6 and 8 as exceptions, and reports a clash that the
+  language doesn't have.
+- Teaching 300 mends it, but correcting other numbers may not. I went on to check 345, 382, 419 and
+  so on up to 10,000, leaving out multiples of ten. She needed 112 corrections in those 235, the
+  last at 9,706, and then called 300 “二二七十五”. Korean and Esperanto go the same way.
+
+README.md's own language shows it in ten words:
+
+    printf '%s\n' ka mi su lo han 'han ka' '10 = mi han' '25 = gro' '50 = mi gro' 15 \
+      '125 = tam' 15 | tmp/main
+
+- She says “su han” for 15, and should again. But after 125 she counts "by twos and fives", and
+  needs a new word for 15.
+
+**4. In plain English, a thousand scattered large numbers stall her for over five minutes.** Unlike
+bug 1, nothing falls short here. These are 1 to 130, three units, and 1,000 numbers below a trillion:
+
+    awk 'function f(n, u, r) {
+      if (n < 20) return w[n]
+      if (n < 100) return t[int(n / 10)] (n % 10 ? "-" w[n % 10] : "")
+      u = n >= 1e9 ? 9 : n >= 1e6 ? 6 : n >= 1000 ? 3 : 2; r = n % 10 ^ u
+      return f((n - r) / 10 ^ u) " " big[u] (r ? " " f(r) : "")
+    }
+    function put(n) { printf "%.0f = %s\n", n, f(n) }
+    BEGIN { split("one two three four five six seven eight nine ten eleven twelve thirteen" \
+        " fourteen fifteen sixteen seventeen eighteen nineteen", w)
+      split("ten twenty thirty forty fifty sixty seventy eighty ninety", t)
+      split("- hundred thousand - - million - - billion", big)
+      for (n = 1; n <= 130; n++) put(n)
+      put(1000); put(1e6); put(1e9)
+      for (i = 1; i <= 1000; i++) put(i * 7654321987 % 1e12) }' > far.txt
+
+- `tmp/main far.txt` should open in seconds. It has 1,133 words, and README.md gives ten seconds
+  for 10,000 English words.
+- It took 5 minutes 38 seconds, in silence. Typed in as lessons, the same lines took 38 seconds in
+  all, and the one correction `12 = dozen` then took five minutes more.
+- A random 1,000 below a trillion took four minutes. With 500 of the numbers above, it took 12
+  seconds, and 1,000 below a billion took under one. So few users will meet it.
+
+### For the owner to decide
+I tried each of these. They look deliberate, but could hurt.
+- **The grammar can say "I've found no flock too large to name" when she can't name a small one.**
+  NOTES.md says that this comes from a search. In 11 of the 1,500 games, a table stopped earlier
+  than the grammar's "I'll need a new word for", or where it foresaw no gap. Here she has just
+  asked for a word for 2,070:
+
+      printf '%s\n' ka mi su kasu '' susu '57 = susususutam' '27 = susususugro' \
+        7743410133749860024 vel '' '45 = tam' '/gate 2321' '' \
+        '178 = kasususususugrogrotamtamtam' 2070 | tmp/main
+
+- **A column that you've added to a table is lost when it's made afresh.** A gloss after a second
+  tab doesn't count as a note, so she replaces the file with no warning. She also replaces the file
+  that her own input comes from, or that her output goes to.
+- **A note at the end of a word line becomes part of the word.** A notebook with
+  `2 = mi  # from gran` opens with no complaint, and she calls 2 “mi # from gran”.
+- **A lesson with a wide equals sign names the wrong sheep.** `12 ＝ dozo`, as a Japanese keyboard
+  may type it, becomes the name of the number that she asked about. So does `12 dozo`.
