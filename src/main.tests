@@ -2,8 +2,8 @@
 import sim
 import tasks
 import server/scenarios {
-  CommandResult, check_all_or_nothing, HostProcess, main_host, becomes_true, read_file, run_command,
-  start_command, wait, write_file,
+  CommandResult, check_all_or_nothing, HostProcess, main_host, becomes_true, read_file,
+  read_file_bytes, run_command, start_command, wait, write_file,
 }
 
 test "she answers each line as it arrives" with scenarios {
@@ -578,5 +578,43 @@ test "a note is noticed while a table waits for a slow disk" with scenarios {
     game.close_input()
     expect game.wait_for_exit(1m) == 0 and game.stdout().contains("I couldn't write t.tsv.\n")
     expect read_file("t.tsv") == "# mine\n"
+  })
+}
+
+// ASCII text in UTF-16, without a byte-order mark.
+fn utf16(text: Str, is_big_endian: Bool) -> List<u8> {
+  text.bytes.flat_map(byte => if is_big_endian {
+    concat([[0], [byte]])
+  } else {
+    concat([[byte], [0]])
+  })
+}
+
+// Her answer to a table of the one word “yan”, in a new game.
+fn yan_table(name: Str) -> Text {
+  game = start_command("")
+  _ = type_lines(game, "yan\n")
+  answer = type_lines(game, "/table 1 1 {name}\n")
+  expect quit(game) == 0
+  answer.strip_suffix("\nSheep 2. What do you call 2?\n") else panic("the game goes on")
+}
+
+const not_just_a_table = "That isn't just a table, so I've left it alone.\n"
+
+test "a table leaves alone a notebook that was saved as UTF-16" with scenarios {
+  in_empty_folder(() => {
+    hill = "# hill\n1 = ka\n2 = mi\n"
+    a_notebook = "That's a notebook, so I've left it alone.\n"
+    (contents, reason) = each(
+      (concat([[0xff, 0xfe], utf16(hill, false)]), not_just_a_table),
+      (concat([[0xfe, 0xff], utf16(hill, true)]), not_just_a_table),
+      (utf16(hill, true), not_just_a_table),
+      (utf16(hill, false), a_notebook),  // This is UTF-8 too, and begins with a #.
+      (concat([hill]), a_notebook),
+    )
+
+    write_file("hill.txt", contents)
+    expect yan_table("hill.txt") == "I couldn't write hill.txt.\n{reason}"
+    expect read_file_bytes("hill.txt") == contents
   })
 }
