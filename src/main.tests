@@ -618,3 +618,20 @@ test "a table leaves alone a notebook that was saved as UTF-16" with scenarios {
     expect read_file_bytes("hill.txt") == contents
   })
 }
+
+test "a table leaves alone my glosses and my letters" with scenarios {
+  in_empty_folder(() => {
+    text = each("1\tka\tthumb\n2\tmi\n", "Dear Gran,\n")
+    write_file("t.tsv", text)
+    expect yan_table("t.tsv") == "I couldn't write t.tsv.\n{not_just_a_table}"
+    expect read_file("t.tsv") == text
+  })
+}
+
+test "a table replaces an empty file, or a table that an editor has saved" with scenarios {
+  in_empty_folder(() => {
+    write_file("t.tsv", each("", "\u{feff}1\tka\r\n2\tmi", "1\tka\r\n2\tmi\r"))
+    expect yan_table("t.tsv") == "I've written 1 name in t.tsv.\n"
+    expect read_file("t.tsv") == "1\tyan\n"
+  })
+}
