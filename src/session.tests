@@ -529,3 +529,69 @@ test "a table has just the names that she'd say, and changes nothing" (
   expect question_in(game.reply) == question_in(twin.hear("/count".bytes))
   expect game.keeper.hear("/undo".bytes) == twin.hear("/undo".bytes)
 }
+
+// The lines of a file that's in a table's way, and whether a table may have them.
+table FileLine | text: Str                | is_tabular: Bool {
+  row          | "1\tka"                  | true
+  large        | "9223372036854775807\tz" | true
+  edited       | "1000\t“fünf”,  # 5 "    | true
+  joiner       | "3\t\u{200d}"            | true
+  empty        | ""                       | true
+  blank        | " \t"                    | true
+  gloss        | "2\tmi\tthumb"           | false
+  spare_tab    | "2\tmi\t"                | false
+  bracketed    | "2\tmi [thumb]"          | false
+  heading      | "number\tname"           | false
+  commas       | "1,000\tbel"             | false
+  signed       | "-1\tka"                 | false
+  zero         | "0\tnil"                 | false
+  no_number    | "\tka"                   | false
+  no_name      | "4\t "                   | false
+  no_tab       | "4 lo"                   | false
+  old_line_end | "4\tlo\rDear Gran,"      | false
+  control      | "4\tl\u{0}o"             | false
+  next_line    | "4\tlo\u{85}x"           | false
+  letter       | "Dear Gran,"             | false
+  note         | "# hill"                 | false
+  lesson       | "1 = ka"                 | false
+}
+
+type FileLines = List<FileLine> where it.size <= 4
+type Encoding = utf8 | marked_utf8 | latin1 | utf16 | marked_utf16
+
+// Returns the bytes, and whether they're the text in UTF-8.
+fn encode(text: Str, encoding: Encoding) -> (List<u8>, Bool) {
+  wide = text.char_list().flat_map(c => concat([u16(Int(c)).le_bytes()]))
+  match encoding {
+    :utf8 => (concat([text]), true)
+    :marked_utf8 => (concat(["\u{feff}{text}"]), true)
+    :latin1 => (concat([text, "\n5\tf", [0xfc], "nf"]), false)
+    :utf16 => (wide, text.is_empty())
+    :marked_utf16 => (concat([[0xff, 0xfe], wide]), false)
+  }
+}
+
+test "a table replaces an empty file or an earlier table, and nothing else" (
+  lines: FileLines,
+  is_windows: Bool,
+  is_ended: Bool,
+  encoding: Encoding,
+) with Fs, Disk, FileInfo, FileControl = FakeDisk.new() {
+  line_end = if is_windows { "\r\n" } else { "\n" }
+  var keeper = Shepherd()
+  _ = keeper.hear("yan".bytes)
+
+  // Each line is also tried as the only one that's out of place.
+  tabular = lines.filter(line => line.is_tabular)
+  for chosen in [lines] + FileLine.all.map(line => tabular + [line]) {
+    text = chosen.map(line => line.text).join(line_end) + if is_ended { line_end } else { "" }
+    (contents, is_utf8) = encode(text, encoding)
+    Fs.files["t.tsv"] = contents
+    reply = keeper.hear("/table 1 1 t.tsv".bytes)
+    if is_utf8 and chosen.all(line => line.is_tabular) {
+      expect Fs.files["t.tsv"] == "1\tyan\n".bytes and reply.starts_with("I've written 1 name")
+    } else {
+      expect Fs.files["t.tsv"] == contents and reply.starts_with("I couldn't write t.tsv.\nThat")
+    }
+  }
+}
