@@ -1,10 +1,9 @@
 # Notes
 
 ## Open questions
-- Should `/table` ever replace a notebook? It's meant to replace a file that's already there, but a
-  slip such as `/table 1 100 hill.txt` would then wipe out a language, against rules 10 to 12. So
-  she keeps those rules, and leaves alone her own notebook and any file that has a word line or a
-  note in it. That includes a table to which I've added a `#` line.
+- Should a table replace an earlier one that has a name beginning with `=`? Such a line reads as a
+  word line too. If all its lines do, or an editor has added a blank line or a byte-order mark, she
+  has always called the file a notebook. What she refused is to stay refused, so she still does.
 
 ## What must always hold
 1. She says every number exactly as I last taught it, whatever her theory is.
@@ -26,6 +25,8 @@
 12. She never writes over a word or a note of mine that she hasn't read.
 13. Each name in a table is just what she'd say if I asked her for that number.
 14. Making a table changes none of her words or rules, nor the gate.
+15. A table never replaces anything but an empty file or an earlier table. It never replaces a
+    notebook.
 
 ## Other rules
 - A flock has from 1 to 9,223,372,036,854,775,807 sheep. There's no word for zero.
@@ -97,8 +98,8 @@
   changes while she's replacing it.
 - A table is replaced whole or not at all. On a failing disk, one that she says she couldn't write
   may be there all the same.
-- A file counts as a notebook if it has a word line, a note or her `@seal` line, even among lines
-  that would stop her opening it, unless it's binary (not UTF-8, and with a zero byte). Her own
-  counts even while it's empty or missing, though she doesn't know a link to a missing one.
-- A table's line for a name that begins with `=` reads as a word line too. Such a table counts as a
-  notebook only if all its lines read that way.
+- In an earlier table, a number is a flock size in plain digits, and a name has no square brackets.
+  A blank line has nothing but spaces and tabs, and a file of those counts as empty.
+- She calls a file that she leaves alone a notebook if it has a word line, a note or her `@seal`
+  line, even among lines that would stop her opening it, unless it isn't UTF-8 and has a zero byte.
+  Her own counts even while it's empty or missing, though she doesn't know a link to a missing one.

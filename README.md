@@ -78,9 +78,14 @@ for `/undo`.
 - It ends just before a number that she can't name, and she says so. If that's the first number, she
   writes nothing.
 - If a name in it could be another number's too, she warns you in her answer.
-- It replaces a file that's already there, but not a notebook: neither her own, nor any text file
-  that has a word line or a `#` note. She then says that she couldn't write it, and the game goes
-  on, as it does after any write that fails.
+- It replaces only an empty file or an earlier table. An earlier table is UTF-8, and each of its
+  lines is a number without commas, one tab and a name, with no other control character. Windows
+  line ends, a byte-order mark, blank lines and a missing last line feed make no difference.
+- She leaves any other file alone, such as a table to which you've added a column. Nor does a table
+  ever replace a notebook, even her own empty one. She says that she couldn't write it, and the game
+  goes on, as it does after any write that fails.
+- She can't tell your names from hers, so names that you've edited by hand in a table are still
+  replaced.
 
 ## Limits
 - She masters languages that are built by adding, multiplying, repeating and falling short. She
@@ -146,9 +151,9 @@ out a crash or a long wait, and REVIEWS.md has a language in which she thinks fo
   just before the first that she can't name. With no names, nothing is written.
 - `/table` changes none of her words or rules, nor the gate, nor what `/undo` would take back.
 - Once a table is written, each of its names is read back, and any that's shared gets a warning.
-- A table replaces a file only if she has read it, judged it not to be a notebook and checked that
-  it hasn't changed since. That she judges rightly, and knows her own notebook's path, is only
-  tested. She's known to misjudge one that was saved as UTF-16, and replaces it.
+- A table replaces a file only if she has read it, judged it to be empty or an earlier table and no
+  notebook, and checked that it hasn't changed since. That she judges rightly is only tested, on
+  generated files in several encodings. So is that she knows her own notebook's path.
 
 For both notebooks and tables, it's only tested that she does write a file when nothing stands in
 her way. So is Stet's library, which makes the last check that a file is unchanged or a name is free.

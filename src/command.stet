@@ -61,7 +61,7 @@ pub const help = """
   A notebook is a text file with a line such as 12 = WORDS for each word, and I write every change
   in it. Start me with its name to come back to your language, or to begin a new one. Between games
   you may edit it, and add notes on lines that begin with #. The lines that begin with @ are mine.
-  A table has up to 10,000 numbers. It replaces a file that's already there, but never a notebook.
+  A table has up to 10,000 numbers. It replaces only an empty file or an earlier table.
   """
 
 pub fn parse(line: [u8]) -> Command {

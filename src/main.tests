@@ -520,10 +520,9 @@ test "a table doesn't take the place of a notebook that she has yet to write" wi
   })
 }
 
-test "a table replaces any other file, even a table whose names look like a notebook's lines"
-    with scenarios {
+test "a table replaces even a table whose names look like a notebook's lines" with scenarios {
   in_empty_folder(() => {
-    write_file("t.tsv", each("", "shopping"))
+    write_file("t.tsv", "")
     _ = run_command("", input: "# a\n= b\n@seal c\n/table 1 3 t.tsv\n")
     expect read_file("t.tsv") == "1\t# a\n2\t= b\n3\t@seal c\n"
     _ = run_command("", input: "ka\n/table 1 3 t.tsv\n")

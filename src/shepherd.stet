@@ -367,7 +367,7 @@ fn Shepherd.write_table(self, edit speech: Speech, numbers: Range, name: Str) {
 
   size = notebook.write_table(name, @notebook, @language, numbers) catch e {
     speech.say("I couldn't write {name}.")
-    if e is notebook.IsNotebook(_) { speech.say("That's a notebook, so I've left it alone.") }
+    if e is notebook.Spared(spared) { speech.say(spared.reason) }
     return
   }
 

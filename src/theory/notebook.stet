@@ -99,11 +99,14 @@ fn Notebook.replace_with(edit self, contents: [u8]) {
   (@seen, @attempt) = (contents, none)
 }
 
-// A table would have taken the place of a notebook.
-pub type IsNotebook {}
+// Why a table hasn't taken a file's place.
+pub table Spared | reason: Str {
+  notebook       | "That's a notebook, so I've left it alone."
+  not_a_table    | "That isn't just a table, so I've left it alone."
+}
 
-// Writes a table in place of any file of that name but a notebook, and returns how many names it
-// has. If that's none, it writes nothing.
+// Writes a table under a name that's free, or in place of an empty file or an earlier table.
+// Returns how many names it has. If that's none, it writes nothing.
 pub fn write_table(name: Str, hers: Notebook?, language: Grammar, numbers: Range) -> Size {
   // If she counts any names, the file that was named has been given just their lines.
   claim if succeeds and result > 0 {
@@ -115,23 +118,28 @@ pub fn write_table(name: Str, hers: Notebook?, language: Grammar, numbers: Range
   claim if succeeds { result == sheet.write(language, numbers).size }
   claim if succeeds and result == 0 { Snapshot.replace_if_unchanged never called }
 
-  // She replaces only what she has read, and found to be no notebook.
+  // She replaces only what she has read, and found to be just a table and no notebook.
   claim never uses files except [files.read, Snapshot.replace_if_unchanged]
   claim before Snapshot.replace_if_unchanged(expected, _, _, _) {
-    if expected.bytes is some(contents) { not page.is_notebook(contents) }
+    if expected.bytes is some(contents) {
+      sheet.is_table(contents) and not page.is_notebook(contents)
+    }
   }
 
   rows = sheet.write(language, numbers)
   if rows.size == 0 { return 0 }
 
   path = system.any_path(name)  // The player typed it, and may keep a table anywhere.
-  if hers is some(book) and is_same_place(path, book.path) { fail IsNotebook {} }
+  if hers is some(book) and is_same_place(path, book.path) { fail Spared.notebook }
 
   // Reading a pipe or a device might never end.
   if io.stat(path) is some(stat) and stat.kind is not :file { fail io.error(path, :not_file) }
 
   found = file_changes.snapshot(path)
-  if found.bytes is some(contents) and page.is_notebook(contents) { fail IsNotebook {} }
+  if found.bytes is some(contents) {
+    if page.is_notebook(contents) { fail Spared.notebook }
+    if not sheet.is_table(contents) { fail Spared.not_a_table }
+  }
 
   found.replace_if_unchanged(path, rows.text.bytes)
   rows.size
