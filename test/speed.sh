@@ -46,3 +46,37 @@ for change in '/gate 1' '12 = dozo'; do
   expect_text '10,001 sheep: “vel e han tam e ka”'
   expect_text '10,004 sheep: “ka de vel e han tam e han”'
 done
+
+# English, with a thousand numbers scattered below a trillion.
+awk '
+  function english(n,    power, rest) {
+    if (n < 20) return small[n]
+    if (n < 100) return tens[int(n / 10)] (n % 10 ? "-" small[n % 10] : "")
+    power = n >= 1e9 ? 9 : n >= 1e6 ? 6 : n >= 1000 ? 3 : 2
+    rest = n % 10 ^ power
+    return english((n - rest) / 10 ^ power) " " large[power] (rest ? " " english(rest) : "")
+  }
+
+  function put(n) { printf "%.0f = %s\n", n, english(n) }
+
+  BEGIN {
+    split("one two three four five six seven eight nine ten eleven twelve thirteen fourteen" \
+      " fifteen sixteen seventeen eighteen nineteen", small)
+    split("ten twenty thirty forty fifty sixty seventy eighty ninety", tens)
+    split("- hundred thousand - - million - - billion", large)
+    for (n = 1; n <= 130; n++) put(n)
+    put(1000); put(1e6); put(1e9)
+    for (i = 1; i <= 1000; i++) put(i * 7654321987 % 1e12)
+  }
+' > far.txt
+
+# With the multiplier after "billion", no hunch names the billions, and she needs hundreds of rules.
+sed -e 's/= one billion$/= billion/' -e 's/= \(..*\) billion/= billion \1/' far.txt > backward.txt
+play backward.txt < /dev/null
+expect_text 'I remember 1,133 words.'
+
+nines='nine hundred ninety-nine'
+for change in '/gate 1' '12 = dozen'; do
+  printf '%s\n' "$change" 999,999,999,999 | play far.txt
+  expect_text "999,999,999,999 sheep: “$nines billion $nines million $nines thousand $nines”"
+done
