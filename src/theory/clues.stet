@@ -1,13 +1,15 @@
 // Looks inside the words that aren't explained yet, and proposes rules that could have built them.
+import ./echoes { Echoes }
 import ./grammar { Grammar }
-import ./reading
 import ./rule { Number, Operation, Parts, Range, Role, Rule, Wording, clings, largest }
 
-// What a word seems to be made of. It's a rule that doesn't yet say which numbers it covers.
-data Pattern { operation: Operation, unit: Number, wording: Wording, unspoken: Number? }
+// What a word seems to be made of. It's a rule that doesn't yet say what its unit is, or which
+// numbers it covers.
+data Pattern { operation: Operation, wording: Wording, unspoken: Number? }
 
 // A taught number that fits a pattern. It's plain if the fit is unlikely to be chance.
-data Witness { parts: Parts, is_plain: Bool }
+// `order` counts the fits that she found before this one.
+data Witness { parts: Parts, is_plain: Bool, order: Int }
 
 pub data Proposal {
   rule: Rule,
@@ -20,42 +22,74 @@ pub fn starts_with_gap(text: Str) -> Bool { text.starts_with(" ") or text.starts
 pub fn ends_with_gap(text: Str) -> Bool { text.ends_with(" ") or text.ends_with("-") }
 
 // `unexplained` has to be in order.
-pub fn proposals(language: Grammar, unexplained: [Number]) -> List<Proposal> {
-  var units = Set.of(unexplained)
-  units.extend(language.rules.map(each => each.unit))
+pub fn proposals(language: Grammar, echoes: Echoes, unexplained: [Number]) -> List<Proposal> {
+  var units = Units { known: Set.of(unexplained) }
+  units.known.extend(language.rules.map(each => each.unit))
 
-  var patterns = Map<Pattern, List<Witness>>()
-  for number in unexplained {
-    for (pattern, witness) in patterns_in(language, number, units) {
-      patterns.get_or_insert(pattern, []).push_unique(witness)
+  var fits = List<(Pattern, Number, List<Witness>)>()
+  for pattern, witnesses in find_patterns(language, echoes, unexplained) {
+    // Most patterns are in just one word, and aren't worth the search for their units.
+    if not is_enough(witnesses) { continue }
+
+    var by_unit = Map<Number, List<Witness>>()
+    for witness in witnesses {
+      for unit in units.fitting(language, pattern.operation, witness.parts) {
+        by_unit.get_or_insert(unit, []).push(witness)
+      }
+    }
+
+    for unit, fitting in by_unit {
+      if is_enough(fitting) { fits.push((pattern, unit, fitting)) }
     }
   }
 
-  var all = List<Proposal>()
-  for pattern, witnesses in patterns { all.append(generalize(language, pattern, witnesses)) }
-  all
+  // A tie between rules goes to the one that she came upon first.
+  fits.sort_by_int(((_, _, witnesses)) => witnesses[0].order)
+  taught = language.taught()
+  fits.flat_map(((pattern, unit, witnesses)) => generalize(taught, pattern, unit, witnesses))
 }
 
-fn patterns_in(language: Grammar, number: Number, units: Set<Number>) -> List<(Pattern, Witness)> {
-  word = language.words.get(number) else panic("only taught numbers are examined")
-  heard = reading.numbers_within(language, word) catch reading.Tangled {} { return [] }
+fn is_enough(witnesses: [Witness]) -> Bool {
+  witnesses.size >= 2 or witnesses.any(witness => witness.is_plain)
+}
 
-  var found = List<(Pattern, Witness)>()
+fn find_patterns(
+  language: Grammar,
+  echoes: Echoes,
+  numbers: [Number],
+) -> Map<Pattern, List<Witness>> {
+  var patterns = Map<Pattern, List<Witness>>(), order = 0
+  for number in numbers {
+    word = language.words.get(number) else panic("only taught numbers are examined")
+    for (pattern, parts) in patterns_in(language, number, word, echoes.hear(language, number)) {
+      witness = Witness { parts, is_plain: is_plain(pattern.wording, word), order }
+      patterns.get_or_insert(pattern, []).push(witness)
+      order += 1
+    }
+  }
+
+  patterns
+}
+
+fn patterns_in(
+  language: Grammar,
+  number: Number,
+  word: Str,
+  heard: Set<Number>,
+) -> List<(Pattern, Parts)> {
+  var found = List<(Pattern, Parts)>()
   for part in heard {
     if part == number { continue }
+
+    name = language.name(part) else continue
     for (operation, role, parts) in sums_with(number, part) {
-      name = language.name(part) else continue
-      other = parts.get(role.other())
-      other_name = if heard.has(other) { language.name(other) } else { none }
       if operation is :again and not is_repetition(language, word, parts) { continue }
 
-      fitting_units = units_for(language, operation, parts, units)
+      other = parts.get(role.other())
+      other_name = if heard.has(other) { language.name(other) } else { none }
       for wording in wordings(word, role, name, other_name) {
         unspoken = if wording.speaks_both() { none } else { some(other) }
-        witness = Witness { parts, is_plain: is_plain(wording, word) }
-        for unit in fitting_units {
-          found.push((Pattern { operation, unit, wording, unspoken }, witness))
-        }
+        found.push((Pattern { operation, wording, unspoken }, parts))
       }
     }
   }
@@ -78,24 +112,38 @@ fn sums_with(number: Number, part: Number) -> List<(Operation, Role, Parts)> {
 
   others.filter_map(((operation, role, other)) => {
     parts = Parts.of(role, part, try Number.of(try other))
-    if operation.join(parts) == number { (operation, role, parts) } else { none }
+    is_fit = operation.join(parts) == number and could_have_unit(operation, parts)
+    if is_fit { (operation, role, parts) } else { none }
   })
 }
 
-// The units by which the operation would split its number into exactly these parts.
-fn units_for(
-  language: Grammar,
-  operation: Operation,
-  parts: Parts,
-  known: Set<Number>,
-) -> List<Number> {
+// Whether some unit would split a number into these parts.
+fn could_have_unit(operation: Operation, parts: Parts) -> Bool {
   Parts { big, small } = parts
   match operation {
-    :times => if big > 1 { [big] } else { [] }
-    :again => if big % small == 0 { [small] } else { [] }
+    :times => big > 1
+    :again => big % small == 0
+    :plus => small < big
+    :minus => is_natural_shortfall(small, big)
+  }
+}
+
+// The numbers that may be units, and those of them that divide each big part seen so far.
+data Units { known: Set<Number>, divisors: Map<Number, List<Number>> = Map() }
+
+// The units by which the operation would split its number into exactly these parts.
+fn Units.fitting(edit self, language: Grammar, operation: Operation, parts: Parts) -> List<Number> {
+  Parts { big, small } = parts
+  match operation {
+    :times => [big]
+    :again => [small]
     :plus | :minus => {
-      var units = known.filter(unit => small < unit <= big / 2 and big % unit == 0).keys()
-      if small < big and language.words.has(big) { units.push(big) }
+      if not @divisors.has(big) {
+        @divisors[big] = @known.filter(unit => unit <= big / 2 and big % unit == 0).keys()
+      }
+
+      var units = @divisors[big].filter(unit => small < unit)
+      if language.words.has(big) { units.push(big) }
       units.filter(unit => operation is :plus or is_natural_shortfall(small, unit))
     }
   }
@@ -141,15 +189,18 @@ fn is_plain(wording: Wording, word: Str) -> Bool {
 
 // Turns a pattern into rules: one that reaches as far as it sensibly can, and narrower ones that
 // keep to the cases that have been seen.
-fn generalize(language: Grammar, pattern: Pattern, witnesses: [Witness]) -> List<Proposal> {
-  Pattern { operation, unit, wording, unspoken } = pattern
+fn generalize(
+  taught: [Number],
+  pattern: Pattern,
+  unit: Number,
+  witnesses: [Witness],
+) -> List<Proposal> {
+  Pattern { operation, wording, unspoken } = pattern
   is_plain = witnesses.any(witness => witness.is_plain)
-  if witnesses.size < 2 and not is_plain { return [] }
-
   seen_bigs = span(witnesses.map(witness => witness.parts.big))
   seen_smalls = span(witnesses.map(witness => witness.parts.small))
-  var bigs: List<Range> = [wide_bigs(language, pattern, seen_bigs)]
-  var smalls: List<Range> = [wide_smalls(pattern, seen_smalls)]
+  var bigs: List<Range> = [wide_bigs(taught, operation, unit, seen_bigs)]
+  var smalls: List<Range> = [wide_smalls(operation, unit, seen_smalls)]
   if operation is :plus | :minus { bigs.push_unique(seen_bigs) }
   if operation is :plus {
     smalls.push_unique(Range { low: seen_smalls.low, high: unit - 1 })
@@ -181,9 +232,8 @@ fn span(numbers: [Number]) -> Range {
   Range { low, high }
 }
 
-fn wide_bigs(language: Grammar, pattern: Pattern, seen: Range) -> Range {
-  unit = pattern.unit
-  match pattern.operation {
+fn wide_bigs(taught: [Number], operation: Operation, unit: Number, seen: Range) -> Range {
+  match operation {
     :times => Range.only(unit)
 
     // She will repeat a word twice as often as she has heard it repeated.
@@ -191,18 +241,24 @@ fn wide_bigs(language: Grammar, pattern: Pattern, seen: Range) -> Range {
 
     // The rule reaches back to the unit, unless the numbers there are known to go another way.
     :plus | :minus => {
-      starts_late = language.words.any((number, _) => {
-        pattern.operation.split(number, unit) is some(parts) and parts.big < seen.low
-      })
-
-      Range { low: if starts_late { seen.low } else { unit }, high: largest }
+      is_late = seen.low > unit and has_earlier(taught, operation, unit, seen.low)
+      Range { low: if is_late { seen.low } else { unit }, high: largest }
     }
   }
 }
 
-fn wide_smalls(pattern: Pattern, seen: Range) -> Range {
-  unit = pattern.unit
-  match pattern.operation {
+// Whether the operation would build a taught number from a big part that's below this one.
+fn has_earlier(taught: [Number], operation: Operation, unit: Number, big: Number) -> Bool {
+  // She looks downward, since there may be thousands of numbers below the unit.
+  for at in reverse 0..taught.partition_point(number => number < big) {
+    if operation.split(taught[at], unit) is some(parts) and parts.big < big { return true }
+  }
+
+  false
+}
+
+fn wide_smalls(operation: Operation, unit: Number, seen: Range) -> Range {
+  match operation {
     // Once a unit has been multiplied by itself, it can be multiplied by anything.
     :times => Range {
       low: min(seen.low, 2),

@@ -4,7 +4,7 @@ import ./samples { fives, sums_of_five }
 fn proposed(lessons: [(Number, Str)]) -> List<Proposal> {
   var language = fives([])
   for (number, word) in lessons { language.words[number] = word }
-  proposals(language, language.unexplained())
+  proposals(language, Echoes(language.words), language.unexplained())
 }
 
 test "one word that has both of its parts is enough" {

@@ -1,5 +1,6 @@
 // Chooses the rules that explain the most words.
 import ./clues { Proposal }
+import ./echoes { Echoes }
 import ./grammar { Grammar, Word, keeps_others, lesson }
 import ./hunches
 import ./outlook
@@ -52,36 +53,37 @@ type Shortfalls = from_part | from_whole
 // Each way to fall short spoils the words of the other, so she can't get from one to the other a
 // rule at a time. She works out both theories, and keeps the one that leaves less to remember.
 internal fn rules_for(words: Map<Number, Word>) -> List<Rule> {
-  usual = theory_for(words, :from_part)
+  echoes = Echoes(words)
+  usual = theory_for(words, echoes, :from_part)
   if not usual.rules.any(each => each.operation is :minus) { return usual.rules }
 
-  other = theory_for(words, :from_whole)
+  other = theory_for(words, echoes, :from_whole)
   if burden(other) < burden(usual) { other.rules } else { usual.rules }
 }
 
 // The words to remember count first, and then the rules.
 fn burden(language: Grammar) -> (Int, Int) { (language.unexplained().size, language.rules.size) }
 
-fn theory_for(words: Map<Number, Word>, shortfalls: Shortfalls) -> Grammar {
+fn theory_for(words: Map<Number, Word>, echoes: Echoes, shortfalls: Shortfalls) -> Grammar {
   // Ties go by the order of the words, which /forget and /undo shuffle.
   var language = Grammar { words: Map.of_pairs(words.map((n, word) => (n, word)).sorted()) }
-  _ = add_best_rules(edit language, shortfalls)
+  _ = add_best_rules(edit language, echoes, shortfalls)
 
   // A hunch can name the parts of a word, and so reveal a rule that was hidden.
   loop {
     drop_idle_rules(edit language)
     hunches.add_hunches(edit language)
-    if not add_best_rules(edit language, shortfalls) { return language }
+    if not add_best_rules(edit language, echoes, shortfalls) { return language }
   }
 }
 
 // Adds the best rule until none helps, and returns whether any did. Each one explains more words,
 // so this ends.
-fn add_best_rules(edit language: Grammar, shortfalls: Shortfalls) -> Bool {
+fn add_best_rules(edit language: Grammar, echoes: Echoes, shortfalls: Shortfalls) -> Bool {
   before = language.rules.size
   loop {
     unexplained = language.unexplained()
-    var proposals = clues.proposals(language, unexplained)
+    var proposals = clues.proposals(language, echoes, unexplained)
     for edit each in proposals {
       each.rule.takes_whole = shortfalls is :from_whole and each.rule.operation is :minus
     }
