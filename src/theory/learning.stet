@@ -5,6 +5,7 @@ import ./grammar { Grammar, Word, keeps_others, lesson }
 import ./hunches
 import ./outlook
 import ./rule { Number, Rule }
+import ./tally { Tally }
 
 // Takes in one word. She keeps a theory that foresaw it, and otherwise thinks again from scratch.
 pub fn teach(edit language: Grammar, number: Number, word: Word) {
@@ -82,13 +83,13 @@ fn theory_for(words: Map<Number, Word>, echoes: Echoes, shortfalls: Shortfalls) 
 fn add_best_rules(edit language: Grammar, echoes: Echoes, shortfalls: Shortfalls) -> Bool {
   before = language.rules.size
   loop {
-    unexplained = language.unexplained()
-    var proposals = clues.proposals(language, echoes, unexplained)
+    counted = Tally(language)
+    var proposals = clues.proposals(language, echoes, counted.unexplained)
     for edit each in proposals {
       each.rule.takes_whole = shortfalls is :from_whole and each.rule.operation is :minus
     }
 
-    best = best_rule(edit language, proposals, unexplained) else break
+    best = best_rule(edit language, proposals, counted) else break
     language.add_rule(best)
   }
 
@@ -123,7 +124,7 @@ data Merit {
 Merit is Ordered
 
 // `language` is only edited to try the rules out, and is left as it was.
-fn best_rule(edit language: Grammar, proposals: [Proposal], unexplained: [Number]) -> Rule? {
+fn best_rule(edit language: Grammar, proposals: [Proposal], counted: Tally) -> Rule? {
   popularity = count_witnesses(proposals)
   var hopes = proposals.map(each => (hoped_merit(language, each, popularity), each))
   hopes.sort_with((a, b) => a.0 > b.0)
@@ -133,8 +134,9 @@ fn best_rule(edit language: Grammar, proposals: [Proposal], unexplained: [Number
     // A rule seldom explains more words than fit its pattern, so the rest needn't be tried.
     if best is some((leader, _)) and hope <= leader { break }
 
-    merit = Merit { ..hope, gain: gain_from(edit language, proposal.rule, unexplained) }
-    if merit.gain < proposal.witnesses_needed { continue }
+    least = max(proposal.witnesses_needed, best.map(((leader, _)) => leader.gain) else 0)
+    gain = gain_from(edit language, proposal.rule, counted, least) else continue
+    merit = Merit { ..hope, gain }
     if best is some((leader, _)) and merit <= leader { continue }
     best = (merit, proposal.rule)
   }
@@ -158,17 +160,17 @@ fn hoped_merit(language: Grammar, proposal: Proposal, popularity: Map<Number, In
   }
 }
 
-// How many more words are explained with the rule than without it.
-fn gain_from(edit language: Grammar, candidate: Rule, unexplained: [Number]) -> Int {
+// How many more words are explained with the rule than without it, if that's at least `least`.
+fn gain_from(edit language: Grammar, candidate: Rule, counted: Tally, least: Int) -> Int? {
   kept = language.rules
   language.add_rule(candidate)
 
   // Most proposals are overruled wherever they apply, and that's quick to see.
-  is_used = unexplained.any(number => {
+  is_used = counted.unexplained.any(number => {
     candidate.split(number) is not none and language.explains(number)
   })
 
-  gain = if is_used { unexplained.size - language.unexplained().size } else { 0 }
+  gain = if is_used { counted.gain(language, candidate, least) } else { none }
   language.rules = kept
   gain
 }
@@ -181,9 +183,13 @@ fn is_same_kind(a: Rule, b: Rule) -> Bool {
 
 // Removes the rules whose work has been taken over by later ones.
 fn drop_idle_rules(edit language: Grammar) {
+  var counted = Tally(language)
   for at in reverse 0..language.rules.size {
-    before = language.unexplained().size
     removed = language.rules.remove(at)
-    if language.unexplained().size > before { language.rules.insert(at, removed) }
+    if counted.gain(language, removed, least: 0) is none {
+      language.rules.insert(at, removed)
+    } else {
+      counted.update(language, removed)
+    }
   }
 }
