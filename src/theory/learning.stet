@@ -52,48 +52,89 @@ pub fn forget(edit language: Grammar, number: Number) {
 type Shortfalls = from_part | from_whole
 
 // Each way to fall short spoils the words of the other, so she can't get from one to the other a
-// rule at a time. She works out both theories, and keeps the one that leaves less to remember.
+// rule at a time. She works on both theories, and keeps the one that leaves less to remember.
 internal fn rules_for(words: Map<Number, Word>) -> List<Rule> {
+  // Ties go by the order of the words, which /forget and /undo shuffle.
+  language = Grammar { words: Map.of_pairs(words.map((n, word) => (n, word)).sorted()) }
   echoes = Echoes(words)
-  usual = theory_for(words, echoes, :from_part)
-  if not usual.rules.any(each => each.operation is :minus) { return usual.rules }
 
-  other = theory_for(words, echoes, :from_whole)
-  if burden(other) < burden(usual) { other.rules } else { usual.rules }
+  // The two are the same until the step at which she first tries a shortfall.
+  var usual = Search { language }, other = copy usual
+  while not usual.is_done and not usual.has_tried_shortfall {
+    other = Search { ..usual, shortfalls: :from_whole }
+    usual.advance(echoes)
+  }
+
+  loop {
+    falls_short = usual.language.rules.any(each => each.operation is :minus)
+    if usual.is_done and not falls_short { return usual.language.rules }
+
+    if usual.has_turn(other) {
+      usual.advance(echoes)
+    } else if other.has_turn(usual) {
+      other.advance(echoes)
+    } else {
+      return if other.burden() < usual.burden() {
+        other.language.rules
+      } else {
+        usual.language.rules
+      }
+    }
+  }
+}
+
+// A theory that she's working out.
+data Search {
+  language: Grammar,
+  shortfalls: Shortfalls = :from_part,
+  strain: Int = 0,  // the total for the rules that she has added
+  has_tried_shortfall: Bool = false,
+  is_settled: Bool = false,  // she has added no rule since she last had her hunches
+  is_done: Bool = false,
 }
 
 // The words to remember count first, and then the rules.
-fn burden(language: Grammar) -> (Int, Int) { (language.unexplained().size, language.rules.size) }
+fn Search.burden(self) -> (Int, Int) { (@language.unexplained().size, @language.rules.size) }
 
-fn theory_for(words: Map<Number, Word>, echoes: Echoes, shortfalls: Shortfalls) -> Grammar {
-  // Ties go by the order of the words, which /forget and /undo shuffle.
-  var language = Grammar { words: Map.of_pairs(words.map((n, word) => (n, word)).sorted()) }
-  _ = add_best_rules(edit language, echoes, shortfalls)
-
-  // A hunch can name the parts of a word, and so reveal a rule that was hidden.
-  loop {
-    drop_idle_rules(edit language)
-    hunches.add_hunches(edit language)
-    if not add_best_rules(edit language, echoes, shortfalls) { return language }
-  }
+// A wrong theory can be patched up to explain a large language, but it takes hundreds of rules.
+// The signs are rules that hardly dent the unexplained words, above all a second one for the same
+// job. With a hundred words or fewer left, she has time for any patches.
+fn strain_of(merit: Merit, unexplained: Size) -> Int {
+  if unexplained <= max(100, 20 * merit.gain) { return 0 }
+  if merit.is_first_kind { 1 } else { 4 }
 }
 
-// Adds the best rule until none helps, and returns whether any did. Each one explains more words,
-// so this ends.
-fn add_best_rules(edit language: Grammar, echoes: Echoes, shortfalls: Shortfalls) -> Bool {
-  before = language.rules.size
-  loop {
-    counted = Tally(language)
-    var proposals = clues.proposals(language, echoes, counted.unexplained)
-    for edit each in proposals {
-      each.rule.takes_whole = shortfalls is :from_whole and each.rule.operation is :minus
-    }
+// A right theory can have a few small rules more than a wrong one.
+const spare_strain = 2
 
-    best = best_rule(edit language, proposals, counted) else break
-    language.add_rule(best)
+// She works on the theory that's less strained. Once its rival is done, she gives up on one that's
+// more strained, and still has over twice as many words to remember.
+fn Search.has_turn(self, rival: Search) -> Bool {
+  if @is_done { return false }
+  if not rival.is_done { return @strain <= rival.strain }
+  @strain <= rival.strain + spare_strain or @burden().0 <= 2 * rival.burden().0
+}
+
+// Adds the best rule. If none helps she settles, and if none helps after that, she's done. Each
+// rule explains more words, so this comes to an end.
+fn Search.advance(edit self, echoes: Echoes) {
+  counted = Tally(@language)
+  hopes = @hopes(echoes, counted)
+  (merit, best) = @best_rule(hopes, counted) else {
+    if @is_settled { @is_done = true } else { @settle() }
+    return
   }
 
-  language.rules.size > before
+  @language.add_rule(best)
+  @strain += strain_of(merit, counted.unexplained.size)
+  @is_settled = false
+}
+
+// A hunch can name the parts of a word, and so reveal a rule that was hidden.
+fn Search.settle(edit self) {
+  drop_idle_rules(edit @language)
+  hunches.add_hunches(edit @language)
+  @is_settled = true
 }
 
 // How many unexplained words speak for each unit.
@@ -123,25 +164,35 @@ data Merit {
 
 Merit is Ordered
 
-// `language` is only edited to try the rules out, and is left as it was.
-fn best_rule(edit language: Grammar, proposals: [Proposal], counted: Tally) -> Rule? {
-  popularity = count_witnesses(proposals)
-  var hopes = proposals.map(each => (hoped_merit(language, each, popularity), each))
-  hopes.sort_with((a, b) => a.0 > b.0)
+// The rules that are proposed, each with the merit that she hopes for, and the best first.
+fn Search.hopes(self, echoes: Echoes, counted: Tally) -> List<(Merit, Proposal)> {
+  var proposals = clues.proposals(@language, echoes, counted.unexplained)
+  for edit each in proposals {
+    each.rule.takes_whole = @shortfalls is :from_whole and each.rule.operation is :minus
+  }
 
+  popularity = count_witnesses(proposals)
+  var hopes = proposals.map(each => (hoped_merit(@language, each, popularity), each))
+  hopes.sort_with((a, b) => a.0 > b.0)
+  hopes
+}
+
+// The language is only edited to try the rules out, and is left as it was.
+fn Search.best_rule(edit self, hopes: [(Merit, Proposal)], counted: Tally) -> (Merit, Rule)? {
   var best: (Merit, Rule)? = none
   for (hope, proposal) in hopes {
     // A rule seldom explains more words than fit its pattern, so the rest needn't be tried.
     if best is some((leader, _)) and hope <= leader { break }
+    if proposal.rule.operation is :minus { @has_tried_shortfall = true }
 
     least = max(proposal.witnesses_needed, best.map(((leader, _)) => leader.gain) else 0)
-    gain = gain_from(edit language, proposal.rule, counted, least) else continue
+    gain = gain_from(edit @language, proposal.rule, counted, least) else continue
     merit = Merit { ..hope, gain }
     if best is some((leader, _)) and merit <= leader { continue }
     best = (merit, proposal.rule)
   }
 
-  best.map(((_, winner)) => winner)
+  best
 }
 
 // The merit that a rule would have if it explained all of its witnesses, and spoiled nothing.

@@ -69,6 +69,13 @@ test "a shortfall can be taken from the whole number" {
   expect misses_above(5, 200, one_short) == [6, 9, 10, 24, 25, 29]
 }
 
+test "she gives up on the wrong way to fall short, when it would take many rules" {
+  words = Map.of(List.filled_by(620, at => at + 1), n => (Number(n), Word(one_short(n))))
+  language = Grammar { words, rules: rules_for(words) }
+  expect language.unexplained() == [1, 2, 3, 5, 25] and language.rules.size == 5
+  expect language.name(622) == one_short(622)
+}
+
 test "a rule goes when the word that it rests on is forgotten" {
   var language = Grammar {}
   _ = misses(edit language, 11, japanese)
