@@ -27,6 +27,8 @@
 14. Making a table changes none of her words or rules, nor the gate.
 15. A table never replaces anything but an empty file or an earlier table. It never replaces a
     notebook.
+16. She opens a notebook, and answers a line, within ten seconds if my language is regular and has
+    up to 10,000 words in order, or about 1,000 scattered below a trillion.
 
 ## Other rules
 - A flock has from 1 to 9,223,372,036,854,775,807 sheep. There's no word for zero.
@@ -43,6 +45,8 @@
 - A guess becomes a lesson only when it's accepted. `/count` and `/say` teach her nothing.
 - She keeps her theory while it foresees each lesson, and otherwise starts again from all the words,
   whatever order they came in. Accepting an offer to pile up words changes just that one rule.
+- With over a hundred words unexplained, she cuts a fruitless search short. She gives up on a way
+  to fall short that's far behind the other, has her hunches early, and adds small rules in batches.
 - One word is enough for a rule if both of its parts are plain to hear. It takes two if a part is
   unspoken, as ten is in "fourteen", or if the rule is to cover only some of the cases.
 - A fresh word for a round number, above the regular ones, is taken for a new unit. On a hunch, she

@@ -107,6 +107,9 @@ fn strain_of(merit: Merit, unexplained: Size) -> Int {
 // A right theory can have a few small rules more than a wrong one.
 const spare_strain = 2
 
+// From this much strain on, she hurries.
+const patience = 20
+
 // She works on the theory that's less strained. Once its rival is done, she gives up on one that's
 // more strained, and still has over twice as many words to remember.
 fn Search.has_turn(self, rival: Search) -> Bool {
@@ -118,7 +121,11 @@ fn Search.has_turn(self, rival: Search) -> Bool {
 // Adds the best rule. If none helps she settles, and if none helps after that, she's done. Each
 // rule explains more words, so this comes to an end.
 fn Search.advance(edit self, echoes: Echoes) {
-  counted = Tally(@language)
+  // The patches may be for a unit that a hunch would cover.
+  is_hurried = @strain >= patience
+  if is_hurried and not @is_settled { @settle() }
+
+  var counted = Tally(@language)
   hopes = @hopes(echoes, counted)
   (merit, best) = @best_rule(hopes, counted) else {
     if @is_settled { @is_done = true } else { @settle() }
@@ -128,6 +135,17 @@ fn Search.advance(edit self, echoes: Echoes) {
   @language.add_rule(best)
   @strain += strain_of(merit, counted.unexplained.size)
   @is_settled = false
+  if not is_hurried { return }
+
+  // Looking for each patch afresh would take minutes, so she adds all that are half as good.
+  counted.update(@language, best)
+  for (_, proposal) in hopes {
+    least = max(proposal.witnesses_needed, merit.gain / 2)
+    if proposal.witnesses < least { continue }
+    if gain_from(edit @language, proposal.rule, counted, least) is none { continue }
+    @language.add_rule(proposal.rule)
+    counted.update(@language, proposal.rule)
+  }
 }
 
 // A hunch can name the parts of a word, and so reveal a rule that was hidden.
