@@ -634,3 +634,16 @@ test "a table replaces an empty file, or a table that an editor has saved" with 
     expect read_file("t.tsv") == "1\tyan\n"
   })
 }
+
+test "she keeps my units in a notebook that has two of each" with scenarios {
+  in_empty_folder(() => {
+    write_file("a.txt", "{list}25 = gro\n50 = mi gro\n125 = tam\n")
+    said = run_command("a.txt", input: "15\n75\n124\n375\n").stdout.lines().map(line => "{line}")
+    expect said.filter(line => line.contains(" sheep: ")) == [
+      "15 sheep: “su han”",
+      "75 sheep: “su gro”",
+      "124 sheep: “lo gro lo han lo”",
+      "375 sheep: “su tam”",
+    ]
+  })
+}

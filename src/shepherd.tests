@@ -224,3 +224,24 @@ test "an offer to pile up words comes with its warning" {
   expect after("han ka\n10 = han han\n15 = su han\n20 = lo han\n/gate 25")
     .contains("Careful! “han han” is ambiguous: it could be 10 or 25.")
 }
+
+// She's asked for each number after the script, which has to leave her able to say it.
+fn names_after(script: Str, numbers: [Int]) -> List<Text> {
+  numbers.map(
+    number => "{last_answer("{script}\n{number}").cut_text("“").1?.cut_text("”").0 else ""}"
+  )
+}
+
+test "two of each unit, or three of each, doesn't make her count by twos or threes" {
+  twice = "{roots}han ka\n10 = mi han\n25 = gro\n50 = mi gro\n125 = tam"
+  expect last_answer(twice).contains("I think you count by fives, 25s and 125s.")
+  expect names_after(twice, [15, 75, 124, 375])
+    == ["su han", "su gro", "lo gro lo han lo", "su tam"]
+
+  thrice = "{roots}han ka\n15 = su han\n25 = gro\n75 = su gro\n125 = tam"
+  expect names_after(thrice, [10, 50, 250]) == ["mi han", "mi gro", "mi tam"]
+}
+
+test "a language can really double its small numbers" {
+  expect names_after("{roots}mi su\npe\nmi lo\nvo\nmi han", [14, 18]) == ["mi pe", "mi vo"]
+}

@@ -28,6 +28,15 @@ test "Japanese" {
   expect misses_above(10, 2200, japanese) == [11, 20, 100, 1000]
 }
 
+test "Japanese, by its round numbers" {
+  var language = Grammar {}
+  _ = misses(edit language, 101, japanese)
+  for number in [200, 1000, 2000] { teach(edit language, number, japanese(number)) }
+  teach(edit language, 10_000, "一万")
+  expect language.name(345) == "三百四十五" and language.name(9999) == "九千九百九十九"
+  for number in 1..10_000 { expect language.name(number) == japanese(number) }
+}
+
 test "Roman numerals" {
   expect misses_above(0, 1200, roman) == [
     1, 2, 4, 5, 7, 9, 10, 14, 15, 20, 40, 50, 90, 91, 100, 140, 150, 200, 400, 500, 900, 901, 1000,
