@@ -257,3 +257,64 @@ test "a language can repeat its unit and never multiply it" {
   expect misses(edit language, 10, pairs) == [1, 2, 3, 4, 6]
   expect language.name(1000) is none
 }
+
+type Ratio = Int where 3 <= it <= 12
+type Ratios = List<Ratio> where 1 <= it.size <= 4
+type Multiple = Int where 2 <= it <= 11
+
+// A language with a word for each of several units. Each is `ratios` times the one before.
+data Ladder { regular: Regular, ratios: Ratios }
+
+fn Ladder.units(self) -> List<Int> {
+  var units: List<Int> = [@regular.base]
+  for at, ratio in @ratios { units.push(units[at] * min(ratio, units[at])) }
+  units
+}
+
+fn Ladder.name(self, n: Int) -> Text {
+  if n <= @regular.base { return @regular.name(n) }
+
+  units = @units()
+  at = units.find_last_where(unit => unit <= n) else panic("the base is a unit")
+  (unit, rest) = (units[at], n % units[at])
+  if n == unit { return ["gro", "tam", "vel", "nox"][at - 1] }
+
+  (a, b, joint, in_order) = if rest == 0 {
+    (n / unit, unit, @regular.product, @regular.multiplier_first)
+  } else {
+    (rest, n - rest, @regular.sum, @regular.small_first)
+  }
+
+  (first, second) = if in_order { (a, b) } else { (b, a) }
+  @name(first) + joint.text + @name(second)
+}
+
+test "the same multiple of each unit doesn't make her give up the units" (
+  ladder: Ladder,
+  multiples: (Multiple, Multiple?),
+  has_sum: Bool,
+) {
+  units = ladder.units()
+  base = units[0]
+
+  // No multiple reaches the next unit.
+  most = min(base, ladder.ratios.min() else panic("there's a ratio")) - 1
+  var numbers = List.filled_by(if has_sum { base + 1 } else { base }, at => at + 1)
+  for unit in units {
+    numbers.push_unique(unit)
+    for multiple in [multiples.0, multiples.1 else multiples.0] {
+      numbers.push_unique(min(multiple, most) * unit)
+    }
+  }
+
+  var played = Grammar {}
+  for number in numbers { teach(edit played, number, ladder.name(number)) }
+  for language in [played, Grammar { ..played, rules: rules_for(played.words) }] {
+    expect language.units() == units
+    for unit in units {
+      for multiple in 2..=most {
+        expect language.name(multiple * unit) == ladder.name(multiple * unit)
+      }
+    }
+  }
+}
