@@ -29,6 +29,9 @@
     notebook.
 16. She opens a notebook, and answers a line, within ten seconds if my language is regular and has
     up to 10,000 words in order, or about 1,000 scattered below a trillion.
+17. Teaching her the same multiple of each of my units doesn't make her give up those units.
+18. A change to how she learns doesn't make her need more corrections in a language that she has
+    mastered.
 
 ## Other rules
 - A flock has from 1 to 9,223,372,036,854,775,807 sheep. There's no word for zero.
@@ -51,6 +54,9 @@
   unspoken, as ten is in "fourteen", or if the rule is to cover only some of the cases.
 - A fresh word for a round number, above the regular ones, is taken for a new unit. On a hunch, she
   adds to it and multiplies it as she does the unit below.
+- If the same number multiplies several larger ones that have words of their own, those are the
+  units. She takes it for doubling or trebling only if two of them look like ordinary numbers: they
+  share no factor above three, and neither divides a larger one. So 3 and 4 do, but not 3 and 9.
 - She asks for a word when a multiplier would reach its own unit (five fives), and offers to pile up
   the old word. Once that's accepted, nothing is out of reach in a language whose rules name every
   number below that one.

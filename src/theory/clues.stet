@@ -1,5 +1,6 @@
 // Looks inside the words that aren't explained yet, and proposes rules that could have built them.
 import ./echoes { Echoes }
+import ./factors
 import ./grammar { Grammar }
 import ./rule { Number, Operation, Parts, Range, Role, Rule, Wording, clings, largest }
 
@@ -39,7 +40,11 @@ pub fn proposals(language: Grammar, echoes: Echoes, unexplained: [Number]) -> Li
     }
 
     for unit, fitting in by_unit {
-      if is_enough(fitting) { fits.push((pattern, unit, fitting)) }
+      if not is_enough(fitting) { continue }
+
+      smalls = fitting.map(witness => witness.parts.small)
+      if pattern.operation is :times and factors.are_units(language, unit, smalls) { continue }
+      fits.push((pattern, unit, fitting))
     }
   }
 
