@@ -60,6 +60,8 @@
 - She asks for a word when a multiplier would reach its own unit (five fives), and offers to pile up
   the old word. Once that's accepted, nothing is out of reach in a language whose rules name every
   number below that one.
+- A sum or a shortfall reaches back to its unit, unless a smaller number was taught that it would
+  cover. If she multiplies that unit, only a word that goes another way holds it back.
 - A shortfall is at most half of its unit, and either divides the unit or is at most five.
 - She repeats a unit, as in XXX, about twice as often as she has heard it repeated, and then asks for
   a word. A language that never multiplies can't name every flock.

@@ -242,6 +242,15 @@ test "two of each unit, or three of each, doesn't make her count by twos or thre
   expect names_after(thrice, [10, 50, 250]) == ["mi han", "mi gro", "mi tam"]
 }
 
+test "a sum reaches back to its unit, if the earlier words go the same way" {
+  // The rule for fives explains 26, so the first word that needs the 25s is 56.
+  lessons = "10 = mi han\n25 = gro\n26 = gro ka\n75 = su gro\n56 = mi gro han ka\n125 = tam"
+  expect names_after("{roots}han ka\n{lessons}", [30, 49]) == ["gro han", "gro lo han lo"]
+
+  more = "75 = su gro\n625 = tam\n626 = tam ka\n1875 = su tam\n1256 = mi tam han ka\n78125 = vel"
+  expect names_after("{roots}{fives}\n25 = gro\n26 = gro ka\n{more}", [650]) == ["tam gro"]
+}
+
 test "a language can really double its small numbers" {
   expect names_after("{roots}mi su\npe\nmi lo\nvo\nmi han", [14, 18]) == ["mi pe", "mi vo"]
 }

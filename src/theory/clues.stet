@@ -51,7 +51,9 @@ pub fn proposals(language: Grammar, echoes: Echoes, unexplained: [Number]) -> Li
   // A tie between rules goes to the one that she came upon first.
   fits.sort_by_int(((_, _, witnesses)) => witnesses[0].order)
   taught = language.taught()
-  fits.flat_map(((pattern, unit, witnesses)) => generalize(taught, pattern, unit, witnesses))
+  fits.flat_map(
+    ((pattern, unit, witnesses)) => generalize(language, taught, pattern, unit, witnesses)
+  )
 }
 
 fn is_enough(witnesses: [Witness]) -> Bool {
@@ -195,6 +197,7 @@ fn is_plain(wording: Wording, word: Str) -> Bool {
 // Turns a pattern into rules: one that reaches as far as it sensibly can, and narrower ones that
 // keep to the cases that have been seen.
 fn generalize(
+  language: Grammar,
   taught: [Number],
   pattern: Pattern,
   unit: Number,
@@ -204,7 +207,7 @@ fn generalize(
   is_plain = witnesses.any(witness => witness.is_plain)
   seen_bigs = span(witnesses.map(witness => witness.parts.big))
   seen_smalls = span(witnesses.map(witness => witness.parts.small))
-  var bigs: List<Range> = [wide_bigs(taught, operation, unit, seen_bigs)]
+  var bigs: List<Range> = [wide_bigs(language, taught, pattern, unit, seen_bigs)]
   var smalls: List<Range> = [wide_smalls(operation, unit, seen_smalls)]
   if operation is :plus | :minus { bigs.push_unique(seen_bigs) }
   if operation is :plus {
@@ -237,8 +240,14 @@ fn span(numbers: [Number]) -> Range {
   Range { low, high }
 }
 
-fn wide_bigs(taught: [Number], operation: Operation, unit: Number, seen: Range) -> Range {
-  match operation {
+fn wide_bigs(
+  language: Grammar,
+  taught: [Number],
+  pattern: Pattern,
+  unit: Number,
+  seen: Range,
+) -> Range {
+  match pattern.operation {
     :times => Range.only(unit)
 
     // She will repeat a word twice as often as she has heard it repeated.
@@ -246,20 +255,38 @@ fn wide_bigs(taught: [Number], operation: Operation, unit: Number, seen: Range) 
 
     // The rule reaches back to the unit, unless the numbers there are known to go another way.
     :plus | :minus => {
-      is_late = seen.low > unit and has_earlier(taught, operation, unit, seen.low)
+      is_late = seen.low > unit and starts_otherwise(language, taught, pattern, unit, seen.low)
       Range { low: if is_late { seen.low } else { unit }, high: largest }
     }
   }
 }
 
-// Whether the operation would build a taught number from a big part that's below this one.
-fn has_earlier(taught: [Number], operation: Operation, unit: Number, big: Number) -> Bool {
+// Whether the pattern would build a taught number from a big part below this one, where it can't be
+// trusted. It can if she multiplies the unit and the word fits, though another rule explains it.
+fn starts_otherwise(
+  language: Grammar,
+  taught: [Number],
+  pattern: Pattern,
+  unit: Number,
+  big: Number,
+) -> Bool {
+  is_multiplied = language.rules.any(each => each.operation is :times and each.unit == unit)
+
   // She looks downward, since there may be thousands of numbers below the unit.
   for at in reverse 0..taught.partition_point(number => number < big) {
-    if operation.split(taught[at], unit) is some(parts) and parts.big < big { return true }
+    parts = pattern.operation.split(taught[at], unit) else continue
+    if parts.big >= big { continue }
+    if not is_multiplied or worded(language, pattern.wording, parts) != language.name(taught[at]) {
+      return true
+    }
   }
 
   false
+}
+
+fn worded(language: Grammar, wording: Wording, parts: Parts) -> Text? {
+  first = try language.name(parts.get(wording.first))
+  wording.fill(first, try language.name(parts.get(wording.first.other())))
 }
 
 fn wide_smalls(operation: Operation, unit: Number, seen: Range) -> Range {
