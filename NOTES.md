@@ -4,6 +4,10 @@
 - Should a table replace an earlier one that has a name beginning with `=`? Such a line reads as a
   word line too. If all its lines do, or an editor has added a blank line or a byte-order mark, she
   has always called the file a notebook. What she refused is to stay refused, so she still does.
+- Rules 17 and 18 can clash, and she then keeps rule 17. Counting by twos sometimes gave a lucky
+  guess, as when a new unit is multiplied like an early one and unlike the last. A language that
+  really doubles can also look like two of each unit, if I skip to just 2 × 3 and 2 × 9. Those now
+  cost a correction or more. Is that acceptable?
 
 ## What must always hold
 1. She says every number exactly as I last taught it, whatever her theory is.
@@ -28,7 +32,8 @@
 15. A table never replaces anything but an empty file or an earlier table. It never replaces a
     notebook.
 16. She opens a notebook, and answers a line, within ten seconds if my language is regular and has
-    up to 10,000 words in order, or about 1,000 scattered below a trillion.
+    up to 10,000 words in order, or about 1,000 scattered below a trillion. README.md gives the
+    exceptions.
 17. Teaching her the same multiple of each of my units doesn't make her give up those units.
 18. A change to how she learns doesn't make her need more corrections in a language that she has
     mastered.

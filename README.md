@@ -92,6 +92,14 @@ for `/undo`.
   doesn't master place value (12 as "one two"), counting toward the next ten (21 as "one of the
   third ten"), or a shortfall such as 9 from 20. She keeps those words, but goes on needing
   corrections.
+- A regular language of 10,000 words in order, or 1,000 scattered below a trillion, takes her a few
+  seconds at most to open or to think over. Two kinds can keep her longer than ten, in silence:
+  - One that repeats a word about a hundred times or more in a name. Counting to 1,500 in pairs took
+    23 seconds.
+  - One with thousands of words that fit none of her kinds of rule. 10,000 random words took over a
+    minute.
+- If you've only doubled numbers that could be units, such as 3 and 9, she takes them for units.
+  Doubling two that couldn't, such as 3 and 4, shows her that your language doubles.
 - She builds a name at most 200 levels deep, where each level is a rule that's used for a part of
   another. Beyond that, as in a long tally or when rules go round in a circle, she asks for a word.
   The grammar that she writes doesn't mention that limit.
@@ -108,7 +116,7 @@ for `/undo`.
 
 ## What's proved
 These hold for any words and rules, once a line has been understood as a command. They don't rule
-out a crash or a long wait, and REVIEWS.md has a language in which she thinks for minutes.
+out a crash or a long wait.
 
 **Your words**
 - Teaching a word records it, `/forget` removes it, and neither changes another taught word. Enter
@@ -178,9 +186,11 @@ her way. So is Stet's library, which makes the last check that a file is unchang
   refusing a bad line are tested too.
 - That a notebook stays whole, with a kill, a power cut or a failing disk at each file operation,
   and that she notices an editor or a second game.
-- That 10,000 English words open within ten seconds. Finding their rules takes about three.
+- That she finds the rules of a large regular language within ten seconds. It's tried on 10,000
+  words in order and 1,000 scattered ones, in English and in generated languages that fall short.
 - How well she learns. The tests count in English, French, German, Japanese, Latin, Roman numerals,
   yan tan tethera and generated regular languages with bases from 3 to 12, some of which fall short.
+  Generated languages also show that she keeps your units when you teach the same multiple of each.
 - That a name with accents is spelled the same when it's typed back, and that the four invisible
   characters make no difference to a line.
 - The rhyme, her search ahead for gaps, and that no input crashes or hangs the program.
