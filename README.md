@@ -1,15 +1,42 @@
 # Counting Sheep From Scratch
 
-Sheep come through a gate, and you invent a word for each number. The shepherd looks for adding,
-multiplying, repeating and falling short in your words, and soon guesses the next one. Correct her,
-and she revises her theory or notes an exception. She complains when two numbers would sound the
-same. At the end she writes a short grammar and recites a counting rhyme.
+This is a terminal game for people who invent languages. Sheep come through a gate, and you make up
+a word for each number. A shepherd looks for adding, multiplying, repeating and falling short in
+your words, and soon guesses the next one. If you correct her, she revises her theory or notes an
+exception. She complains when two numbers would sound the same, and asks for a new word when her
+rules can't build a number. At the end she writes a short grammar and recites a counting rhyme.
+
+## How to play
+Build the program and start it. It reads and prints whole lines.
 
     stet build
     tmp/main             # a game that isn't kept
     tmp/main hill.txt    # a game that she keeps in a notebook
 
-Here is part of a game, after `ka`, `mi`, `su`, `lo` and `han` for 1 to 5. Your lines are marked `>`.
+Here is a game from its start. Type what follows each `>`, and just press Enter where nothing does.
+
+    Evening! I've a flock to count, and I don't know a word of your language.
+    Name the numbers as the sheep come through, and I'll try to catch on. (/help)
+
+    Sheep 1. What do you call 1?
+    > ka
+    A new word: 1 is “ka”.
+
+    Sheep 2. What do you call 2?
+    > mi
+    A new word: 2 is “mi”.
+
+    Sheep 3. What do you call 3?
+    > su
+    A new word: 3 is “su”.
+
+    Sheep 4. What do you call 4?
+    > lo
+    A new word: 4 is “lo”.
+
+    Sheep 5. What do you call 5?
+    > han
+    A new word: 5 is “han”.
 
     Sheep 6. What do you call 6?
     > han ka
@@ -18,16 +45,36 @@ Here is part of a game, after `ka`, `mi`, `su`, `lo` and `han` for 1 to 5. Your 
       New rule: “[A] [B]” is A + B (A = 5, 10, 15, …; B = 1 to 4), as “han ka” is 5 + 1
 
     Sheep 7. I say “han mi”. Right? (Enter, or correct me)
-    > 15 = han su
-    Aha, 15 is “han su”!
-    Careful! “han su” is ambiguous: it could be 8 or 15.
-      New rule: “han [B]” is B × 5 (B = 2 to 4), as “han su” is 3 × 5
-    I counted ahead and found trouble: “han mi” is both 7 and 10. That's how sheep get lost!
+    >
+    That fits: 7 is “han mi”.
+
+    Sheep 8. I say “han su”. Right? (Enter, or correct me)
+    > 10 = mi han
+    Aha, 10 is “mi han”!
+      New rule: “[B] han” is B × 5 (B = 2 to 4), as “mi han” is 2 × 5
+
+    Sheep 8. I say “han su”. Right? (Enter, or correct me)
+    > 23
+    23 sheep: “lo han su”
+
+    Sheep 8. I say “han su”. Right? (Enter, or correct me)
+    > 9 = lo han
+    So 9 is “lo han”, which isn't what my rules give. I'll note an exception.
+    Careful! “lo han” is ambiguous: it could be 9 or 20.
+
+    Sheep 8. I say “han su”. Right? (Enter, or correct me)
+    > /undo
+    Very well, 9 is as it was.
+    I can't see any clash ahead now. Thank you.
+
+    Sheep 8. I say “han su”. Right? (Enter, or correct me)
+
+You can answer any of her questions with one of these lines.
 
 | Type | To |
 |-|-|
 | a word or several | name the number that she asked about |
-| an empty line | accept her guess |
+| an empty line | accept her guess, which isn't a lesson until you do |
 | `12 = mi han mi` | teach or correct any number |
 | `345` or `/say 345` | have her say a number. She asks for any word that she lacks |
 | `/read han mi` | have her read a name back |
@@ -35,9 +82,9 @@ Here is part of a game, after `ka`, `mi`, `su`, `lo` and `han` for 1 to 5. Your 
 | `/table 1 100 t.tsv` | have her write those numbers and their names in a file, for a spreadsheet |
 | `/gate 100` | skip to that sheep |
 | `/forget 12` | take back a word |
-| `/undo` | take back your last change, and go back to the question that she was asking then |
+| `/undo` | take back your last lesson or `/forget`, and go back to the question that she was asking then. It doesn't count `/gate` as a step |
 | `/save dale.txt` | have her keep the game in a new notebook from now on |
-| `/grammar`, `/rhyme`, `/help` | see those |
+| `/grammar`, `/rhyme`, `/help` | see her grammar, her rhyme or a list of these commands |
 | `/quit` or the end of the input | finish, with the grammar and the rhyme |
 
 ## Notebooks
@@ -80,7 +127,7 @@ for `/undo`.
 - If a name in it could be another number's too, she warns you in her answer.
 - It replaces only an empty file or an earlier table. An earlier table is UTF-8, and each of its
   lines is a number without commas, one tab and a name, with no other control character. Windows
-  line ends, a byte-order mark, blank lines and a missing last line feed make no difference.
+  line ends, a byte-order mark, blank lines and a missing last line feed are all allowed.
 - She leaves any other file alone, such as a table to which you've added a column. Nor does a table
   ever replace a notebook, even her own empty one. She says that she couldn't write it, and the game
   goes on, as it does after any write that fails.
@@ -88,6 +135,7 @@ for `/undo`.
   replaced.
 
 ## Limits
+**Learning**
 - She masters languages that are built by adding, multiplying, repeating and falling short. She
   doesn't master place value (12 as "one two"), counting toward the next ten (21 as "one of the
   third ten"), or a shortfall such as 9 from 20. She keeps those words, but goes on needing
@@ -103,20 +151,32 @@ for `/undo`.
 - She builds a name at most 200 levels deep, where each level is a rule that's used for a part of
   another. Beyond that, as in a long tally or when rules go round in a circle, she asks for a word.
   The grammar that she writes doesn't mention that limit.
+- "I've found no flock too large to name" comes from a search, which can miss a gap. So does the
+  number that the grammar says she'll need a new word for.
+
+**Typing**
+- A lesson needs a plain `=`, or the whole line is a name. So `12 dozo` and `12 ＝ dozo`, with a wide
+  equals sign, both name the number that she asked about.
+- She drops four invisible characters from every line: U+200B, U+2060, U+FEFF and U+00AD. Joiners
+  (U+200C and U+200D) and variation selectors are spelling, so they still tell names apart. Two
+  names that differ only in those may look the same, and get no warning.
+- A name can't have `[` or `]`, which she uses in her grammar.
+
+**Files**
+- In a notebook, a `#` after a word is part of the name, and a bare carriage return isn't a line
+  end. A line of yours that begins with `@` is dropped the next time that she writes.
 - She compares a notebook with what she last saw just before she replaces it. What an editor saves
   in the instant between the two is lost. Two games take turns, so that can't happen between them.
   The same goes for a file that a table replaces, which she first reads whole into memory.
 - If she's killed as she writes, a hidden draft may be left beside the file until a later write.
 - A table's names aren't quoted or escaped. If one begins with `=` or `"`, or looks like a number,
   have the spreadsheet take that column as plain text.
-- She drops four invisible characters from every line: U+200B, U+2060, U+FEFF and U+00AD. Joiners
-  (U+200C and U+200D) and variation selectors are spelling, so they still tell names apart. Two
-  names that differ only in those may look the same, and get no warning.
-- A name can't have `[` or `]`, which she uses in her grammar.
+- A table with a name that begins with `=` may be taken for a notebook, and left alone.
+- Through a link, a table can take the place of a notebook that she has yet to write.
 
 ## What's proved
 These hold for any words and rules, once a line has been understood as a command. They don't rule
-out a crash or a long wait.
+out a crash or a long wait. The next section has what's only tested, under the same headings.
 
 **Your words**
 - Teaching a word records it, `/forget` removes it, and neither changes another taught word. Enter
@@ -128,7 +188,6 @@ out a crash or a long wait.
 - A number that has a taught word is always named by it. Any other name is built by one of her rules
   from the names of its parts, which really do add, multiply or subtract to the number.
 - She finds a word to ask for exactly when she can't name a number, and it's never one she has.
-  That it's the very word that she lacks, and that she asks for it, is only tested.
 
 **Ambiguity**
 - Reading a name back finds every number that has that name, and no other. She gives up only if
@@ -141,14 +200,11 @@ out a crash or a long wait.
   six, or says that she gave up. A name that's not shared gets no warning, unless she gave up.
 - When she looks ahead for clashes, she finds one if any two numbers share a name among the taught
   ones, the first thousand and the thousand from the gate on. A clash that she finds is real, and
-  she goes on finding one until all those that she has found in that game are mended. That she
-  looks after each surprise, on coming back and for the grammar, and complains of the first clash,
-  is only tested.
+  she goes on finding one until all those that she has found in that game are mended.
 
 **Notebooks**
 - If she has a notebook, then after any line that changes her words, her rules or the gate, she has
-  either written the game as it now stands, or tried and knows that she's behind. That the text she
-  writes brings the game back, and that she tells you when she's behind, is only tested.
+  either written the game as it now stands, or tried and knows that she's behind.
 - Before she writes down a change, she checks that the file is as she last read it, wrote it or
   tried to write it. `/save` writes only under a name that's free.
 - She writes no files but notebooks and tables. Without a notebook, only `/save` and `/table` write.
@@ -160,38 +216,56 @@ out a crash or a long wait.
 - `/table` changes none of her words or rules, nor the gate, nor what `/undo` would take back.
 - Once a table is written, each of its names is read back, and any that's shared gets a warning.
 - A table replaces a file only if she has read it, judged it to be empty or an earlier table and no
-  notebook, and checked that it hasn't changed since. That she judges rightly is only tested, on
-  generated files in several encodings. So is that she knows her own notebook's path.
-
-For both notebooks and tables, it's only tested that she does write a file when nothing stands in
-her way. So is Stet's library, which makes the last check that a file is unchanged or a name is free.
+  notebook, and checked that it hasn't changed since.
 
 ## What's only tested
-- That each line is understood, that each name is printed intact beside the right number, and what
-  her questions and her answer to `/read` say. Generated games play every kind of move but `/help`,
+The tests check each of these on written or generated examples, but nothing proves them.
+
+**Your words**
+- She understands each line, and prints each name intact beside the right number. Her questions and
+  her answer to `/read` say the right things. Generated games play every kind of move but `/help`,
   `/save`, `/table` and `/quit`, and check each reply's names and warnings by counting through about
   200 numbers.
-- What she says about a table, and which lines she refuses. Tables at the end of generated games are
-  compared with her answers for each number. That a table is replaced whole on a failing disk, and
-  that 10,000 English names take under ten seconds, are tested too.
-- The printed grammar. A reader that has only her text has to rebuild every lesson, name other
-  numbers as she does, and be stuck where she is. It's tried on real and generated languages.
-  That its square brackets are all hers is tested too, and each word is checked for them as it's
-  taken in.
-- That she keeps to an accepted offer to pile up words, and that after `/undo` she asks her question
-  in the same words, and goes on to learn and answer just as she would have. The one difference is
-  that she remembers any clash that she saw in between.
-- That a notebook brings back the same words, rules and gate. It's reopened after every move of
-  generated games, and tried with odd characters, edits and damage. Keeping your notes and
-  refusing a bad line are tested too.
-- That a notebook stays whole, with a kill, a power cut or a failing disk at each file operation,
-  and that she notices an editor or a second game.
-- That she finds the rules of a large regular language within ten seconds. It's tried on 10,000
-  words in order and 1,000 scattered ones, in English and in generated languages that fall short.
-- How well she learns. The tests count in English, French, German, Japanese, Latin, Roman numerals,
-  yan tan tethera and generated regular languages with bases from 3 to 12, some of which fall short.
-  Generated languages also show that she keeps your units when you teach the same multiple of each.
-- That a name with accents is spelled the same when it's typed back, and that the four invisible
-  characters make no difference to a line.
-- The rhyme, her search ahead for gaps, and that no input crashes or hangs the program.
-  Indexes, arithmetic and a few assumptions are checked at run time, and a failure ends the game.
+- The word that she finds to ask for is the very one that she lacks, and she does ask for it.
+- She keeps to an accepted offer to pile up words.
+- After `/undo` she asks her question in the same words, and goes on to learn and answer just as she
+  would have. The one difference is that she remembers any clash that she saw in between.
+- A name with accents is spelled the same when it's typed back, and the four invisible characters
+  make no difference to a line.
+
+**Ambiguity**
+- She looks ahead for clashes after each surprise, on coming back and for the grammar, and complains
+  of the first that she finds.
+
+**Notebooks**
+- A notebook brings back the same words, rules and gate. It's reopened after every move of generated
+  games, and tried with odd characters, edits and damage.
+- She keeps your notes, refuses a bad line and tells you when she's behind.
+- A notebook stays whole, with a kill, a power cut or a failing disk at each file operation, and she
+  notices an editor or a second game.
+- She does write a notebook or a table when nothing stands in her way. For both, the last check that
+  a file is unchanged or a name is free is made by Stet's library, which is only tested too.
+
+**Tables**
+- She judges rightly which files a table may replace, and knows her own notebook's path. The judging
+  is tried on generated files in several encodings.
+- She says the right things about a table, and refuses the right lines. Tables at the end of
+  generated games are compared with her answers for each number.
+- A table is replaced whole or not at all on a failing disk, and 10,000 English names take under ten
+  seconds.
+
+**Learning**
+- She learns with few corrections. The tests count in English, French, German, Japanese, Latin,
+  Roman numerals, yan tan tethera and generated regular languages with bases from 3 to 12, some of
+  which fall short. Generated languages also show that she keeps your units when you teach the same
+  multiple of each.
+- She finds the rules of a large regular language within ten seconds. It's tried on 10,000 words in
+  order and 1,000 scattered ones, in English and in generated languages that fall short.
+
+**The grammar and the rest**
+- A reader that has only her printed grammar can rebuild every lesson, names other numbers as she
+  does, and is stuck where she is. It's tried on real and generated languages.
+- The grammar's square brackets are all hers. Each word is also checked for them as it's taken in.
+- She recites the rhyme, and searches ahead for a number that she can't name.
+- No input crashes or hangs the program. Indexes, arithmetic and a few assumptions are checked at
+  run time, and a failure ends the game.
