@@ -5,6 +5,7 @@ import server/scenarios {
   CommandResult, check_all_or_nothing, HostProcess, main_host, becomes_true, read_file,
   read_file_bytes, run_command, start_command, wait, write_file,
 }
+import ./scripts { fives_notebook, fives_script, guess_at_seven, question_for_sixty }
 
 test "she answers each line as it arrives" with scenarios {
   scenarios.run(main, autostart: false, () => {
@@ -25,14 +26,11 @@ test "the end of the input ends the game, and a second argument is refused" with
   })
 }
 
-const list = "1 = ka\n2 = mi\n3 = su\n4 = lo\n5 = han\n6 = han ka\n10 = mi han\n"
-const guess_at_seven = "\nSheep 7. I say “han mi”. Right? (Enter, or correct me)\n"
-
 fn in_empty_folder(scene: fn()) { scenarios.run(main, autostart: false, scene) }
 
 test "she takes in a notebook that was written by hand, and leaves it as it is" with scenarios {
   in_empty_folder(() => {
-    backward = list.lines().reversed().join("\r\n")
+    backward = fives_notebook.lines().reversed().join("\r\n")
     text = "\u{feff}# hill dialect\r\n5,001 = lo han\r\n\r\n{backward}\r\n"
     write_file("a.txt", text)
     game = run_command("a.txt", input: "/undo\n60\n/grammar\n/forget 9\n")
@@ -89,8 +87,6 @@ test "a notebook that she can't read stops her too" with scenarios {
   })
 }
 
-const fives = "ka\nmi\nsu\nlo\nhan\nhan ka\n10 = mi han\n"
-
 // The file without her own lines and blank ones.
 fn my_lines(path: Str) -> Text? {
   lines = (try read_file(path)).lines().filter(line => line != "" and not line.starts_with("@"))
@@ -113,8 +109,9 @@ fn quit(game: HostProcess) -> Int? {
 
 test "a language outlasts the evening" with scenarios {
   in_empty_folder(() => {
-    expect run_command("a.txt", input: "{fives}/quit\n") == run_command("", input: "{fives}/quit\n")
-    expect my_lines("a.txt") == list
+    expect run_command("a.txt", input: "{fives_script}/quit\n")
+      == run_command("", input: "{fives_script}/quit\n")
+    expect my_lines("a.txt") == fives_notebook
 
     before = read_file("a.txt")
     expect run_command("a.txt", input: "/undo\n/quit\n").stdout
@@ -127,7 +124,7 @@ test "a language outlasts the evening" with scenarios {
 test "without a notebook she writes nothing" with scenarios {
   in_empty_folder(() => {
     before = main_host().edit_disk(disk => disk.changes_tried)
-    expect run_command("", input: "{fives}/gate 12\n/undo\n").exit_code == 0
+    expect run_command("", input: "{fives_script}/gate 12\n/undo\n").exit_code == 0
     expect main_host().edit_disk(disk => disk.changes_tried) == before
   })
 }
@@ -136,7 +133,7 @@ test "an accepted offer and the gate are kept, even if she's killed" with scenar
   in_empty_folder(() => {
     question = "\nSheep 100. I say “lo han han”. Right? (Enter, or correct me)\n"
     game = start_command("a.txt")
-    expect type_lines(game, "{fives}60\n\n/gate 100\n").ends_with(question)
+    expect type_lines(game, "{fives_script}60\n\n/gate 100\n").ends_with(question)
     game.signal(:kill)
     expect run_command("a.txt").stdout.starts_with("Welcome back! I remember 8 words.\n{question}")
   })
@@ -145,10 +142,10 @@ test "an accepted offer and the gate are kept, even if she's killed" with scenar
 test "/forget and /undo are kept, and a number that she was trying to say isn't" with scenarios {
   in_empty_folder(() => {
     game = start_command("a.txt")
-    _ = type_lines(game, "{fives}/forget 2\n")
-    expect my_lines("a.txt") == list.replace("2 = mi\n", "")
+    _ = type_lines(game, "{fives_script}/forget 2\n")
+    expect my_lines("a.txt") == fives_notebook.replace("2 = mi\n", "")
     expect type_lines(game, "/undo\n60\nbell\n/undo\n").contains("To say 60")
-    expect my_lines("a.txt") == list
+    expect my_lines("a.txt") == fives_notebook
     game.signal(:kill)
     expect run_command("a.txt").stdout.contains("7 words.\n{guess_at_seven}")
   })
@@ -176,7 +173,7 @@ fn contents_of(path: Str) -> Text { read_file(path) else panic("the file is ther
 test "if I change a word, she thinks again and starts at the lowest untaught number"
     with scenarios {
   in_empty_folder(() => {
-    _ = run_command("a.txt", input: "{fives}/gate 12\n/quit\n")
+    _ = run_command("a.txt", input: "{fives_script}/gate 12\n/quit\n")
     expect run_command("a.txt").stdout.contains("7 words.\n\nSheep 12. ")
 
     write_file("a.txt", contents_of("a.txt").replace("3 = su", "3 = zep"))
@@ -193,7 +190,7 @@ const left_alone = "Someone has changed my notebook, so I've left it alone."
 test "she leaves a notebook alone if I change it while she waits" with scenarios {
   in_empty_folder(() => {
     game = start_command("a.txt")
-    _ = type_lines(game, fives)
+    _ = type_lines(game, fives_script)
     edited = contents_of("a.txt") + each("25 = bel\n", "# a note\n")
     write_file("a.txt", edited)
     expect type_lines(game, "\n").starts_with("That fits: 7 is “han mi”.\n{left_alone}\nSheep 8.")
@@ -246,13 +243,11 @@ test "if a write fails, she tries again at the next change and at the finish" wi
   })
 }
 
-const question_for_sixty = "\nTo say 60, I need a new word. What do you call 25?\n"
-
 test "/save starts a new notebook, and leaves her question and the old notebook" with scenarios {
   in_empty_folder(() => {
     write_file("b.txt", "shopping")
     game = start_command("")
-    _ = type_lines(game, "{fives}60\n")
+    _ = type_lines(game, "{fives_script}60\n")
     for (name, answer) in [
       ("b.txt", "b.txt is already there, so I've left it alone."),
       ("nowhere/c.txt", "I couldn't write nowhere/c.txt."),
@@ -263,7 +258,7 @@ test "/save starts a new notebook, and leaves her question and the old notebook"
 
     _ = type_lines(game, "bel\n/save d.txt\n/undo\n")
     expect quit(game) == 0
-    expect my_lines("c.txt") == "{list}25 = bel\n" and my_lines("d.txt") == list
+    expect my_lines("c.txt") == "{fives_notebook}25 = bel\n" and my_lines("d.txt") == fives_notebook
     expect read_file("b.txt") == "shopping"
   })
 }
@@ -271,12 +266,12 @@ test "/save starts a new notebook, and leaves her question and the old notebook"
 test "/save rescues a game whose notebook I have changed" with scenarios {
   in_empty_folder(() => {
     game = start_command("a.txt")
-    _ = type_lines(game, fives)
+    _ = type_lines(game, fives_script)
     edited = "{contents_of("a.txt")}25 = bel\n"
     write_file("a.txt", edited)
     expect type_lines(game, "\n/save b.txt\n").contains(left_alone)
     expect quit(game) == 0 and read_file("a.txt") == edited
-    expect my_lines("b.txt") == list.replace("10 =", "7 = han mi\n10 =")
+    expect my_lines("b.txt") == fives_notebook.replace("10 =", "7 = han mi\n10 =")
   })
 }
 
@@ -313,17 +308,17 @@ test "/save takes my notes and the gate along, to any folder" with scenarios {
 
 test "whatever fails, the notebook is as it was before the change or after it" with scenarios {
   in_empty_folder(() => {
-    if each(true, false) { write_file("a.txt", "# hill dialect\n{list}") }
+    if each(true, false) { write_file("a.txt", "# hill dialect\n{fives_notebook}") }
     check_all_or_nothing("a.txt", input: "7 = zo\n")
   })
 }
 
 test "whatever fails, /save leaves a whole notebook or none" with scenarios {
   in_empty_folder(() => {
-    write_file("a.txt", list)
+    write_file("a.txt", fives_notebook)
     game = simulate(() => run_command("a.txt", input: "/save b.txt\n"))
-    expect read_file("a.txt") == list
-    expect my_lines("b.txt") == list
+    expect read_file("a.txt") == fives_notebook
+    expect my_lines("b.txt") == fives_notebook
       or read_file("b.txt") is none and not game.stdout.contains("I'll keep my notes")
   })
 }
@@ -400,7 +395,7 @@ test "an edit is noticed while she waits for a slow disk" with scenarios {
 test "/table writes a line for each number, and teaches her nothing" with scenarios {
   in_empty_folder(() => {
     game = start_command("")
-    _ = type_lines(game, fives)
+    _ = type_lines(game, fives_script)
     expect type_lines(game, "/table 5 8 hill table.tsv\n")
       == "I've written 4 names in hill table.tsv.\n{guess_at_seven}"
 
@@ -412,7 +407,7 @@ test "/table writes a line for each number, and teaches her nothing" with scenar
 test "a table is made afresh under the same name, and isn't a change to undo" with scenarios {
   in_empty_folder(() => {
     game = start_command(each("", "a.txt"))
-    _ = type_lines(game, "{fives}/table 1 20 t.tsv\n12 = dozo\n/table 11 13 t.tsv\n")
+    _ = type_lines(game, "{fives_script}/table 1 20 t.tsv\n12 = dozo\n/table 11 13 t.tsv\n")
     rows = "11\tmi han ka\n12\tdozo\n13\tmi han su\n"
     expect read_file("t.tsv") == rows
     expect type_lines(game, "/undo\n").starts_with("Very well, 12 is as it was.\n")
@@ -423,7 +418,7 @@ test "a table is made afresh under the same name, and isn't a change to undo" wi
 test "a table stops where she needs a word, and isn't written if that's at once" with scenarios {
   in_empty_folder(() => {
     game = start_command("")
-    _ = type_lines(game, "{fives}60\n")
+    _ = type_lines(game, "{fives_script}60\n")
     expect type_lines(game, "/table 23 30 t.tsv\n")
       == "I've written 2 names in t.tsv.\nI stop at 25, which needs a new word.\n{guess_at_seven}"
 
@@ -440,7 +435,7 @@ test "a refused /table leaves her question, and one that fails drops it" with sc
   in_empty_folder(() => {
     before = main_host().edit_disk(disk => disk.files.keys())
     game = start_command("")
-    _ = type_lines(game, fives)
+    _ = type_lines(game, fives_script)
     question = type_lines(game, "60\n")
     expect question.starts_with(question_for_sixty)
 
@@ -476,7 +471,7 @@ test "the largest number has a table of its own" with scenarios {
 test "she warns of a shared name in a table, but not in the file" with scenarios {
   in_empty_folder(() => {
     game = start_command("")
-    _ = type_lines(game, "{fives}5001 = lo han ka\n")
+    _ = type_lines(game, "{fives_script}5001 = lo han ka\n")
     expect type_lines(game, "/table 21 25 t.tsv\n")
       == "I've written 4 names in t.tsv.\nI stop at 25, which needs a new word.\n"
         + "Careful! “lo han ka” is ambiguous: it could be 21 or 5,001.\n{guess_at_seven}"
@@ -495,7 +490,7 @@ test "a table never replaces a notebook, whether or not it's hers" with scenario
   in_empty_folder(() => {
     write_file("draft.txt", "# to do\n1 = un\noops\n")
     game = start_command("old.txt")
-    _ = type_lines(game, "{fives}/save a.txt\n")
+    _ = type_lines(game, "{fives_script}/save a.txt\n")
     for name in ["a.txt", "./a.txt", "old.txt", "draft.txt"] {
       before = contents_of(name.trim_prefix("./"))
       expect type_lines(game, "/table 1 5 {name}\n") == spared(name)
@@ -511,12 +506,12 @@ test "a table doesn't take the place of a notebook that she has yet to write" wi
   in_empty_folder(() => {
     game = start_command("a.txt")
     main_host().set_disk_fault(:full)
-    _ = type_lines(game, fives)
+    _ = type_lines(game, fives_script)
     main_host().set_disk_fault(:ok)
     name = each("a.txt", "./a.txt")
     expect type_lines(game, "/table 1 5 {name}\n") == spared(name)
     expect type_lines(game, "/table 1 5 a.txt/t\n") == "I couldn't write a.txt/t.\n{guess_at_seven}"
-    expect quit(game) == 0 and my_lines("a.txt") == list
+    expect quit(game) == 0 and my_lines("a.txt") == fives_notebook
   })
 }
 
@@ -534,10 +529,10 @@ const short_table = "1\tka\n2\tmi\n"
 
 test "whatever fails, a table is the old one or the new, and the notebook stays" with scenarios {
   in_empty_folder(() => {
-    write_file("a.txt", list)
+    write_file("a.txt", fives_notebook)
     write_file("t.tsv", "1\tun\n")
     game = simulate(() => run_command("a.txt", input: "/table 1 2 t.tsv\n/table 1 2 a.txt\n"))
-    expect read_file("a.txt") == list
+    expect read_file("a.txt") == fives_notebook
     expect read_file("t.tsv") == short_table
       or read_file("t.tsv") == "1\tun\n" and not game.stdout.contains("I've written")
   })
@@ -546,7 +541,7 @@ test "whatever fails, a table is the old one or the new, and the notebook stays"
 test "if the disk is full, the old table stays and the game goes on" with scenarios {
   in_empty_folder(() => {
     game = start_command("")
-    _ = type_lines(game, "{fives}/table 1 2 t.tsv\n")
+    _ = type_lines(game, "{fives_script}/table 1 2 t.tsv\n")
     main_host().set_disk_fault(:full)
     expect type_lines(game, "/table 1 30 t.tsv\n") == "I couldn't write t.tsv.\n{guess_at_seven}"
     expect quit(game) == 0 and read_file("t.tsv") == short_table
@@ -637,7 +632,7 @@ test "a table replaces an empty file, or a table that an editor has saved" with 
 
 test "she keeps my units in a notebook that has two of each" with scenarios {
   in_empty_folder(() => {
-    write_file("a.txt", "{list}25 = gro\n50 = mi gro\n125 = tam\n")
+    write_file("a.txt", "{fives_notebook}25 = gro\n50 = mi gro\n125 = tam\n")
     said = run_command("a.txt", input: "15\n75\n124\n375\n").stdout.lines().map(line => "{line}")
     expect said.filter(line => line.contains(" sheep: ")) == [
       "15 sheep: “su han”",

@@ -1,41 +1,35 @@
-const roots = "ka\nmi\nsu\nlo\nhan\n"
-const fives = "han ka\n10 = mi han"  // After the roots, these teach her to add and multiply.
-const guess_at_seven = "\nSheep 7. I say “han mi”. Right? (Enter, or correct me)\n"
+import ./scripts { fives_script, guess_at_seven, last_answer, question_for_sixty, roots_script }
 
-// Plays the script in a new game, and returns her last answer.
-fn last_answer(script: Str) -> Text {
-  var keeper = Shepherd(), answer = ""
-  for line in script.split('\n') { answer = keeper.hear(line.bytes) }
-  answer
-}
-
-// Teaches the words for 1 to 5 first.
-fn after(script: Str) -> Text { last_answer(roots + script) }
+fn after_roots(script: Str) -> Text { last_answer(roots_script + script) }
+fn after_fives(script: Str) -> Text { last_answer(fives_script + script) }
 
 test "she guesses as soon as she has a rule, and Enter accepts the guess" {
-  expect after("han ka").ends_with("\nSheep 7. I say “han mi”. Right? (Enter, or correct me)\n")
-  expect after("han ka\n").starts_with("That fits: 7 is “han mi”.\n")
-  expect after("") == "I have no guess for this one.\n\nSheep 6. What do you call 6?\n"
+  expect after_roots("han ka")
+    .ends_with("\nSheep 7. I say “han mi”. Right? (Enter, or correct me)\n")
+  expect after_roots("han ka\n").starts_with("That fits: 7 is “han mi”.\n")
+  expect after_roots("") == "I have no guess for this one.\n\nSheep 6. What do you call 6?\n"
 }
 
 test "she asks for a word when her rules run out" {
-  expect after("han ka\n/gate 10")
+  expect after_roots("han ka\n/gate 10")
     == "\nSheep 10. My rules can't build this one. What do you call 10?\n"
 
-  expect after("han ka\n/gate 12").ends_with("(Or give me the word I lack, with 10 = WORDS.)\n")
+  expect after_roots("han ka\n/gate 12")
+    .ends_with("(Or give me the word I lack, with 10 = WORDS.)\n")
 }
 
 test "she says a large number once she has been given the words for it" {
   script = "han ka\n10 = mi han\n1000"
-  expect after(script).starts_with("\nTo say 1,000, I need a new word. What do you call 25?\n")
-  expect after("{script}\ngro").contains("What do you call 625?")
-  expect after("{script}\ngro\nbel").contains("\n1,000 sheep: “bel su han gro”\n")
+  expect after_roots(script)
+    .starts_with("\nTo say 1,000, I need a new word. What do you call 25?\n")
+  expect after_roots("{script}\ngro").contains("What do you call 625?")
+  expect after_roots("{script}\ngro\nbel").contains("\n1,000 sheep: “bel su han gro”\n")
 }
 
 test "she asks for the small part of a sum, if that's all that she lacks" {
-  script = "{fives}\n/forget 3\n13"
-  expect after(script) == "\nTo say 13, I need a new word. What do you call 3?\n"
-  expect after("{script}\nsu").contains("\n13 sheep: “mi han su”\n")
+  script = "/forget 3\n13"
+  expect after_fives(script) == "\nTo say 13, I need a new word. What do you call 3?\n"
+  expect after_fives("{script}\nsu").contains("\n13 sheep: “mi han su”\n")
 }
 
 test "she doesn't ask for a part that her rule never says" {
@@ -46,7 +40,8 @@ test "she doesn't ask for a part that her rule never says" {
 }
 
 test "piling up a unit lets her say any number" {
-  expect after("han ka\n10 = mi han\n1001\n").contains("\n1,001 sheep: “han su han han han ka”\n")
+  expect after_roots("han ka\n10 = mi han\n1001\n")
+    .contains("\n1,001 sheep: “han su han han han ka”\n")
 }
 
 test "she keeps to an accepted offer, even if another rule could explain its name" {
@@ -60,21 +55,22 @@ test "she keeps to an accepted offer, even if another rule could explain its nam
 }
 
 test "Enter drops a question that she has no guess for" {
-  expect after("1000\n") == "Never mind. Back to the gate.\n\nSheep 6. What do you call 6?\n"
+  expect after_roots("1000\n") == "Never mind. Back to the gate.\n\nSheep 6. What do you call 6?\n"
 }
 
 test "she complains of a clash ahead, once, and notices when it's mended" {
   script = "han ka\n20 = han-lo\n10 = dek\n11 = ka dek\n9 = lo dek"
-  expect after(script).contains("Careful! “lo dek” is ambiguous: it could be 9 or 14.")
+  expect after_roots(script).contains("Careful! “lo dek” is ambiguous: it could be 9 or 14.")
 
   clash = "ka han\n9 = zo\n20 = lo han"
-  expect after(clash).contains("I counted ahead and found trouble: “mi han” is both 7 and 10.")
-  expect not after("{clash}\n30 = zed").contains("trouble")
-  expect after("{clash}\n20 = lo-han").contains("I can't see any clash ahead now.")
+  expect after_roots(clash)
+    .contains("I counted ahead and found trouble: “mi han” is both 7 and 10.")
+  expect not after_roots("{clash}\n30 = zed").contains("trouble")
+  expect after_roots("{clash}\n20 = lo-han").contains("I can't see any clash ahead now.")
 }
 
 test "she looks for clashes among the taught numbers, however far from the gate" {
-  expect after("han ka\n5001 = lo han\n10 = mi han").contains(
+  expect after_roots("han ka\n5001 = lo han\n10 = mi han").contains(
     "I counted ahead and found trouble: “lo han” is both 20 and 5,001. That's how sheep get lost!"
   )
 }
@@ -82,54 +78,56 @@ test "she looks for clashes among the taught numbers, however far from the gate"
 test "a clash isn't forgotten when the gate moves away from it" {
   clash = "han ka\n10 = mi han\n/gate 1000\nbel\n8000 = bel han su"
   trouble = "“bel mi” is both 1,002 and 2,000."
-  expect after(clash).contains(trouble)
-  expect not after("{clash}\n/gate 1\n9 = zo").contains("I can't see any clash")
-  expect after("{clash}\n/gate 1\n{each("/grammar", "/quit")}").contains(trouble)
-  expect after("{clash}\n/gate 1\n8000 = han su bel").contains("I can't see any clash ahead now.")
+  expect after_roots(clash).contains(trouble)
+  expect not after_roots("{clash}\n/gate 1\n9 = zo").contains("I can't see any clash")
+  expect after_roots("{clash}\n/gate 1\n{each("/grammar", "/quit")}").contains(trouble)
+  expect after_roots("{clash}\n/gate 1\n8000 = han su bel")
+    .contains("I can't see any clash ahead now.")
 }
 
 test "/undo doesn't make her forget a clash that's still there" {
-  unseen = "{fives}\n1000 = bel\n8000 = bel han su\n/gate 1000"
+  unseen = "1000 = bel\n8000 = bel han su\n/gate 1000"
   trouble = "“bel mi” is both 1,002 and 2,000."
-  expect not after("{unseen}\n/gate 1\n/grammar").contains(trouble)
-  expect after("{unseen}\n9 = zo").contains(trouble)
-  expect not after("{unseen}\n9 = zo\n/undo").contains("I can't see any clash")
-  expect after("{unseen}\n9 = zo\n/undo\n/gate 1\n/grammar").contains(trouble)
+  expect not after_fives("{unseen}\n/gate 1\n/grammar").contains(trouble)
+  expect after_fives("{unseen}\n9 = zo").contains(trouble)
+  expect not after_fives("{unseen}\n9 = zo\n/undo").contains("I can't see any clash")
+  expect after_fives("{unseen}\n9 = zo\n/undo\n/gate 1\n/grammar").contains(trouble)
 }
 
 test "a complaint of two numbers doesn't hide a third that has the name" {
-  undone = after("han ka\n20 = han mi\n30 = han mi\n/forget 6\n/undo")
+  undone = after_roots("han ka\n20 = han mi\n30 = han mi\n/forget 6\n/undo")
   expect undone.contains("“han mi” is both 7 and 20")
   expect undone.contains("“han mi” is ambiguous: it could be 7, 20 or 30.")
 }
 
 test "a warning about a name doesn't stand in for one about an offer that has the same name" {
-  answer = after("han ka\n10 = han han\n15 = su han\n20 = lo han\n23 = han han\n/gate 25\n/grammar")
+  answer =
+    after_roots("han ka\n10 = han han\n15 = su han\n20 = lo han\n23 = han han\n/gate 25\n/grammar")
   expect answer.contains("“han han” is ambiguous: it could be 10 or 23.")
   expect answer.contains("“han han” is ambiguous: it could be 10, 23 or 25.")
 }
 
 test "she reads a name back" {
-  expect after("han ka\n/read han lo").starts_with("“han lo” is 9 sheep.\n")
-  expect after("han ka\n/read lo han").starts_with("I wouldn't call any number “lo han”.\n")
-  expect after("ka\n/read ka").starts_with("“ka” is ambiguous: it could be 1 or 6.\n")
+  expect after_roots("han ka\n/read han lo").starts_with("“han lo” is 9 sheep.\n")
+  expect after_roots("han ka\n/read lo han").starts_with("I wouldn't call any number “lo han”.\n")
+  expect after_roots("ka\n/read ka").starts_with("“ka” is ambiguous: it could be 1 or 6.\n")
 }
 
 test "when she gives up on a /read, she doesn't call the text ambiguous" {
   muddled = "ka han\n20 = lo han\n25\n"
   text = "ka ".repeat(6) + "han ".repeat(12) + "zzz"
-  expect after("{muddled}\n/read {text}")
+  expect after_roots("{muddled}\n/read {text}")
     .starts_with("Careful! I lose count reading “{text}”. It may name several numbers, or none.\n")
 
-  expect after("{muddled}\n/read mi han")
+  expect after_roots("{muddled}\n/read mi han")
     .starts_with("“mi han” is ambiguous: it could be 7 or 10.\n")
 }
 
 test "she builds no name that would be respelled when it's typed back" {
   // X and q have no accented forms, but “su” and this accent would be read as “sú”.
   script = "1 = x\n2 = q\nhan x\n11 = x\u{301}\n12 = q\u{301}"
-  expect after("{script}\n13").contains("I need a new word.")
-  expect after("{script}\n12").starts_with("12 sheep: “q\u{301}”\n")
+  expect after_roots("{script}\n13").contains("I need a new word.")
+  expect after_roots("{script}\n12").starts_with("12 sheep: “q\u{301}”\n")
 }
 
 test "a pasted invisible character doesn't tell names apart, but a joiner does" {
@@ -148,48 +146,42 @@ test "a pasted invisible character doesn't tell names apart, but a joiner does" 
 test "a name with a square bracket is refused, and her question stays" {
   line = each("han [A] ka", "9 = lo]", "/read [B]")
   refusal = "I use square brackets in my grammar, so a name can't have them.\n"
-  expect after(line) == "{refusal}\nSheep 6. What do you call 6?\n"
-  expect after("{fives}\n60\n{line}") == refusal + question_for_sixty
-  expect after("{line}\n/undo").starts_with("Very well, 5 is as it was.\n")
+  expect after_roots(line) == "{refusal}\nSheep 6. What do you call 6?\n"
+  expect after_fives("60\n{line}") == refusal + question_for_sixty
+  expect after_roots("{line}\n/undo").starts_with("Very well, 5 is as it was.\n")
 }
 
 test "a slip can be taken back" {
-  expect after("han ka\nyes").contains("/undo it")
-  expect after("han ka\nyes\n/undo").ends_with("I say “han mi”. Right? (Enter, or correct me)\n")
-  expect after("/forget 2").ends_with("What do you call 2?\n")
-  expect after("/forget 2\n/undo\n2").starts_with("2 sheep: “mi”\n")
-  expect after("/forget 9").starts_with("You haven't taught me 9.\n")
+  expect after_roots("han ka\nyes").contains("/undo it")
+  expect after_roots("han ka\nyes\n/undo")
+    .ends_with("I say “han mi”. Right? (Enter, or correct me)\n")
+  expect after_roots("/forget 2").ends_with("What do you call 2?\n")
+  expect after_roots("/forget 2\n/undo\n2").starts_with("2 sheep: “mi”\n")
+  expect after_roots("/forget 9").starts_with("You haven't taught me 9.\n")
 }
 
-const question_for_sixty = """
-
-  To say 60, I need a new word. What do you call 25?
-  (Or press Enter for “han han”, and I'll pile up words like that from now on.)
-
-  """
-
 test "after /undo, a retyped word names the number that she had asked about" {
-  expect after("{fives}\n60") == question_for_sixty
-  expect after("{fives}\n60\nbell\n/undo").ends_with(question_for_sixty)
-  expect after("{fives}\n60\nbell\n/undo\nbel")
+  expect after_fives("60") == question_for_sixty
+  expect after_fives("60\nbell\n/undo").ends_with(question_for_sixty)
+  expect after_fives("60\nbell\n/undo\nbel")
     .ends_with("\n60 sheep: “mi bel mi han”\n{guess_at_seven}")
 }
 
 test "each /undo in a row brings back its own question" {
-  script = "{fives}\n1000\ngro\nbel\n/undo"
-  expect after(script).contains("\nTo say 1,000, I need a new word. What do you call 625?\n")
-  expect after("{script}\n/undo")
+  script = "1000\ngro\nbel\n/undo"
+  expect after_fives(script).contains("\nTo say 1,000, I need a new word. What do you call 625?\n")
+  expect after_fives("{script}\n/undo")
     .contains("\nTo say 1,000, I need a new word. What do you call 25?\n")
 
-  third = after("{script}\n/undo\n/undo")
+  third = after_fives("{script}\n/undo\n/undo")
   expect third.starts_with("Very well, 10 is as it was.\n") and third.ends_with(guess_at_seven)
   expect not third.contains("1,000")
 }
 
 test "/undo brings back a question that /forget dropped" {
-  expect not after("{fives}\n60\n/forget 6").contains("To say 60")
-  expect after("{fives}\n60\n/forget 6\n/undo").ends_with(question_for_sixty)
-  expect after("{fives}\n60\n/forget 6\n/undo\n").contains("\n60 sheep: “mi han mi han”\n")
+  expect not after_fives("60\n/forget 6").contains("To say 60")
+  expect after_fives("60\n/forget 6\n/undo").ends_with(question_for_sixty)
+  expect after_fives("60\n/forget 6\n/undo\n").contains("\n60 sheep: “mi han mi han”\n")
 }
 
 test "with nothing to undo, her question stays" {
@@ -200,28 +192,28 @@ test "with nothing to undo, her question stays" {
 
 test "a word that was forgotten and restored counts as it did before" {
   // Either “mi” could be the 18, so the two rules tie.
-  expect after("18 = mi\n/forget 1\n/undo\n20 = mi-mi") == after("18 = mi\n20 = mi-mi")
-  expect after("18 = mi\n/forget 2\n/undo\n20 = mi-mi") == after("18 = mi\n20 = mi-mi")
+  expect after_roots("18 = mi\n/forget 1\n/undo\n20 = mi-mi") == after_roots("18 = mi\n20 = mi-mi")
+  expect after_roots("18 = mi\n/forget 2\n/undo\n20 = mi-mi") == after_roots("18 = mi\n20 = mi-mi")
 }
 
 test "the gate starts again after the largest number" {
-  expect after("/gate {rule.largest}\nlast").ends_with("What do you call 6?\n")
+  expect after_roots("/gate {rule.largest}\nlast").ends_with("What do you call 6?\n")
 }
 
 test "she counts ahead until her rules run out" {
-  expect after("han ka\n/count").starts_with(
+  expect after_roots("han ka\n/count").starts_with(
     "    7  han mi\n    8  han su\n    9  han lo\nI stop at 10, which needs a new word.\n"
   )
 }
 
 test "she gives the grammar and the rhyme on request, and when the game ends" {
-  expect after(each("/grammar", "/quit")).contains("A SHORT GRAMMAR")
-  expect after(each("/rhyme", "/quit")).contains("A COUNTING RHYME")
-  expect after("/quit").ends_with("Good night!\n")
+  expect after_roots(each("/grammar", "/quit")).contains("A SHORT GRAMMAR")
+  expect after_roots(each("/rhyme", "/quit")).contains("A COUNTING RHYME")
+  expect after_roots("/quit").ends_with("Good night!\n")
 }
 
 test "an offer to pile up words comes with its warning" {
-  expect after("han ka\n10 = han han\n15 = su han\n20 = lo han\n/gate 25")
+  expect after_roots("han ka\n10 = han han\n15 = su han\n20 = lo han\n/gate 25")
     .contains("Careful! “han han” is ambiguous: it could be 10 or 25.")
 }
 
@@ -233,24 +225,24 @@ fn names_after(script: Str, numbers: [Int]) -> List<Text> {
 }
 
 test "two of each unit, or three of each, doesn't make her count by twos or threes" {
-  twice = "{roots}han ka\n10 = mi han\n25 = gro\n50 = mi gro\n125 = tam"
+  twice = "{fives_script}25 = gro\n50 = mi gro\n125 = tam"
   expect last_answer(twice).contains("I think you count by fives, 25s and 125s.")
   expect names_after(twice, [15, 75, 124, 375])
     == ["su han", "su gro", "lo gro lo han lo", "su tam"]
 
-  thrice = "{roots}han ka\n15 = su han\n25 = gro\n75 = su gro\n125 = tam"
+  thrice = "{roots_script}han ka\n15 = su han\n25 = gro\n75 = su gro\n125 = tam"
   expect names_after(thrice, [10, 50, 250]) == ["mi han", "mi gro", "mi tam"]
 }
 
 test "a sum reaches back to its unit, if the earlier words go the same way" {
   // The rule for fives explains 26, so the first word that needs the 25s is 56.
   lessons = "10 = mi han\n25 = gro\n26 = gro ka\n75 = su gro\n56 = mi gro han ka\n125 = tam"
-  expect names_after("{roots}han ka\n{lessons}", [30, 49]) == ["gro han", "gro lo han lo"]
+  expect names_after("{roots_script}han ka\n{lessons}", [30, 49]) == ["gro han", "gro lo han lo"]
 
   more = "75 = su gro\n625 = tam\n626 = tam ka\n1875 = su tam\n1256 = mi tam han ka\n78125 = vel"
-  expect names_after("{roots}{fives}\n25 = gro\n26 = gro ka\n{more}", [650]) == ["tam gro"]
+  expect names_after("{fives_script}25 = gro\n26 = gro ka\n{more}", [650]) == ["tam gro"]
 }
 
 test "a language can really double its small numbers" {
-  expect names_after("{roots}mi su\npe\nmi lo\nvo\nmi han", [14, 18]) == ["mi pe", "mi vo"]
+  expect names_after("{roots_script}mi su\npe\nmi lo\nvo\nmi han", [14, 18]) == ["mi pe", "mi vo"]
 }
