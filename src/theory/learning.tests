@@ -204,7 +204,11 @@ fn Regular.name(self, n: Int, shortfall: Shortfall? = none) -> Text {
   if n <= @base { return roots[n - 1] }
   if n == square { return "gro" }
 
-  unit = if n > square { square } else { @base }
+  @compound(n, if n > square { square } else { @base }, part => @name(part, shortfall))
+}
+
+// Words the number as a multiple of the unit, or as one and the rest. `name_of` names the parts.
+fn Regular.compound(self, n: Int, unit: Int, name_of: fn(Int) -> Text) -> Text {
   rest = n % unit
   (a, b, joint, in_order) = if rest == 0 {
     (n / unit, unit, @product, @multiplier_first)
@@ -213,7 +217,7 @@ fn Regular.name(self, n: Int, shortfall: Shortfall? = none) -> Text {
   }
 
   (first, second) = if in_order { (a, b) } else { (b, a) }
-  @name(first, shortfall) + joint.text + @name(second, shortfall)
+  name_of(first) + joint.text + name_of(second)
 }
 
 test "she masters a regular language with a handful of corrections" (regular: Regular) {
@@ -276,17 +280,9 @@ fn Ladder.name(self, n: Int) -> Text {
 
   units = @units()
   at = units.find_last_where(unit => unit <= n) else panic("the base is a unit")
-  (unit, rest) = (units[at], n % units[at])
-  if n == unit { return ["gro", "tam", "vel", "nox"][at - 1] }
+  if n == units[at] { return ["gro", "tam", "vel", "nox"][at - 1] }
 
-  (a, b, joint, in_order) = if rest == 0 {
-    (n / unit, unit, @regular.product, @regular.multiplier_first)
-  } else {
-    (rest, n - rest, @regular.sum, @regular.small_first)
-  }
-
-  (first, second) = if in_order { (a, b) } else { (b, a) }
-  @name(first) + joint.text + @name(second)
+  @regular.compound(n, units[at], part => @name(part))
 }
 
 test "the same multiple of each unit doesn't make her give up the units" (
