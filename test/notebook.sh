@@ -2,10 +2,7 @@
 # Opens, changes and reopens a notebook of 10,000 words with the built program, $PROGRAM, and makes
 # tables from it.
 set -eu
-
-expect_text() {
-  grep -qF -- "$2" "$1" || { echo "expected '$2' in $1, but got:"; head -n 20 "$1"; exit 1; }
-}
+. "$(dirname "$0")/helpers.sh"
 
 awk '
   function english(n,    round, rest) {
@@ -30,13 +27,13 @@ sed "s/ = /$tab/" english.txt > expected.tsv
 head -n 2100 english.txt > words.txt
 cp words.txt e.txt
 echo '/table 1 10,000 e.tsv' | timeout 10 "$PROGRAM" e.txt > out
-expect_text out "I've written 10,000 names in e.tsv."
+expect_text "I've written 10,000 names in e.tsv."
 cmp e.tsv expected.tsv
 cmp e.txt words.txt
 
 # The next lesson goes in the notebook, and not in the table.
 printf '%s\n' '/table 1 10,000 e.tsv' '' | timeout 10 "$PROGRAM" e.txt > out
-expect_text e.txt '2101 = two thousand one hundred and one'
+expect_text '2101 = two thousand one hundred and one' e.txt
 cmp e.tsv expected.tsv
 
 # A table doesn't replace the notebook under another name, and she doesn't wait on a pipe.
@@ -46,18 +43,18 @@ ln e.txt twin
 mkfifo pipe
 for name in link twin "$PWD/e.txt" pipe; do
   echo "/table 1 5 $name" | timeout 10 "$PROGRAM" e.txt > out
-  expect_text out "I couldn't write $name."
+  expect_text "I couldn't write $name."
   cmp e.txt words.txt
 done
 
 # With none of her own lines, she has to find the rules from the words alone.
 printf '%s\n' '' '/gate 54,321' | timeout 10 "$PROGRAM" english.txt > out
-expect_text out 'Welcome back! I remember 10,000 words.'
-expect_text english.txt '10001 = ten thousand and one'
+expect_text 'Welcome back! I remember 10,000 words.'
+expect_text '10001 = ten thousand and one' english.txt
 
 echo '/save dialect.txt' | timeout 10 "$PROGRAM" english.txt > out
-expect_text out 'Welcome back! I remember 10,001 words.'
-expect_text out 'Sheep 54,321. I say “fifty-four thousand three hundred and twenty-one”.'
+expect_text 'Welcome back! I remember 10,001 words.'
+expect_text 'Sheep 54,321. I say “fifty-four thousand three hundred and twenty-one”.'
 cmp english.txt dialect.txt
 
 # She's killed in the middle of a long run of lessons. Her seal still holds, or she would have gone

@@ -1,15 +1,12 @@
 #!/bin/sh
 # Plays whole games with the built program, $PROGRAM.
 set -eu
+. "$(dirname "$0")/helpers.sh"
 
-expect_text() {
-  grep -qF -- "$1" out || { echo "expected '$1', but got:"; tail -n 40 out; exit 1; }
-}
-
-fives() { printf '%s\n' ka mi su lo han 'han ka' '' '' '' 'mi han'; }
+count_to_ten() { printf '%s\n' ka mi su lo han 'han ka' '' '' '' 'mi han'; }
 
 # A language of fives, from its first word to its rhyme.
-{ fives; printf '%s\n' 1001 '' '/read lo han han mi'; } | "$PROGRAM" > out
+{ count_to_ten; printf '%s\n' 1001 '' '/read lo han han mi'; } | "$PROGRAM" > out
 expect_text 'I think you count by fives.'
 expect_text '1,001 sheep: “han su han han han ka”'
 expect_text '“lo han han mi” is 102 sheep.'
@@ -24,7 +21,7 @@ name=$(sed -n 's/^9,223,372,036,854,775,807 sheep: “\(.*\)”$/\1/p' out)
 expect_text 'is 9,223,372,036,854,775,807 sheep.'
 
 # A long evening: two thousand guesses are accepted, and then one is corrected.
-{ fives; awk 'BEGIN { for (i = 0; i < 2000; i++) print "" }'; echo zork; } | "$PROGRAM" > out
+{ count_to_ten; awk 'BEGIN { for (i = 0; i < 2000; i++) print "" }'; echo zork; } | "$PROGRAM" > out
 expect_text "So 2,011 is “zork”, which isn't what my rules give."
 
 # A word of 100,000 letters.
@@ -39,7 +36,7 @@ expect_text 'is ambiguous: it could be 1 or 2.'
 
 # Two thousand lessons are given on the way to the largest flock, and all are taken back.
 {
-  fives
+  count_to_ten
   echo 9223372036854775807
   awk 'BEGIN { for (i = 0; i < 2000; i++) print "6 = han ka" }'
   echo gro

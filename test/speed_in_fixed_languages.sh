@@ -1,10 +1,8 @@
 #!/bin/sh
-# Gives the built program, $PROGRAM, large regular languages. She has ten seconds for each.
+# Gives the built program, $PROGRAM, the large regular languages that once stalled her. She has ten
+# seconds for each.
 set -eu
-
-expect_text() {
-  grep -qF -- "$1" out || { echo "expected '$1', but got:"; head -n 20 out; exit 1; }
-}
+. "$(dirname "$0")/helpers.sh"
 
 # Plays standard input, with the notebook if one is named.
 play() {
