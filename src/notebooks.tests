@@ -116,6 +116,32 @@ test "/forget and /undo are kept, and a number that she was trying to say isn't"
   })
 }
 
+test "a /gate or a lesson is written down, even if she already had it" with scenarios {
+  in_empty_folder(() => {
+    _ = run_command("b.txt", input: "/gate 1\n")
+    expect run_command("b.txt").stdout.starts_with("Welcome back! I remember 0 words.\n")
+
+    write_file("d.txt", "1 = ka\n\n# hill\n")
+    expect run_command("d.txt", input: "1 = ka\n").stdout.contains("Yes, I remember: 1 is “ka”.\n")
+    expect contents_of("d.txt").starts_with("# hill\n1 = ka\n@gate 2\n")
+  })
+}
+
+test "a # after a word is part of the name, and my @ line goes when she writes" with scenarios {
+  in_empty_folder(() => {
+    text = "1 = ka\n2 = mi # from gran\n@todo ask gran\n"
+    write_file("a.txt", text)
+    game = start_command("a.txt")
+    expect type_lines(game, "2\n").starts_with("2 sheep: “mi # from gran”\n")
+    expect game.stdout().starts_with("Welcome back! I remember 2 words.\n")
+    expect read_file("a.txt") == text
+
+    _ = type_lines(game, "su\n")
+    expect my_lines("a.txt") == "1 = ka\n2 = mi # from gran\n3 = su\n"
+    expect quit(game) == 0 and not contents_of("a.txt").contains("@todo")
+  })
+}
+
 test "a note that I add loses nothing, and goes to the top" with scenarios {
   in_empty_folder(() => {
     welsh = "un\ndau\ntri\npedwar\npump\nchwech\nsaith\nwyth\nnaw\ndeg\nun ar ddeg\ndeuddeg\n"

@@ -151,6 +151,12 @@ test "a name with a square bracket is refused, and her question stays" {
   expect after_roots("{line}\n/undo").starts_with("Very well, 5 is as it was.\n")
 }
 
+test "a lesson without a plain = is a name for the sheep at the gate" {
+  expect last_answer("12 dozo").starts_with("A new word: 1 is “12 dozo”.\n")
+  expect last_answer("12 dozo\n12 \u{ff1d} dozo")
+    .starts_with("A new word: 2 is “12 \u{ff1d} dozo”.\n")
+}
+
 test "a slip can be taken back" {
   expect after_roots("han ka\nyes").contains("/undo it")
   expect after_roots("han ka\nyes\n/undo")
@@ -158,6 +164,19 @@ test "a slip can be taken back" {
   expect after_roots("/forget 2").ends_with("What do you call 2?\n")
   expect after_roots("/forget 2\n/undo\n2").starts_with("2 sheep: “mi”\n")
   expect after_roots("/forget 9").starts_with("You haven't taught me 9.\n")
+}
+
+test "/help and a mistyped command leave her question, and other commands drop it" {
+  expect after_fives("60\n{each("/help", "/sya")}").ends_with(question_for_sixty)
+
+  order = each("/count", "/rhyme", "/grammar", "/read ka", "/gate 7", "/forget 9")
+  expect after_fives("60\n{order}").ends_with(guess_at_seven)
+}
+
+test "/undo passes over /gate, and over a /forget that found nothing" {
+  answer = after_fives("/gate 20\n/undo")
+  expect answer.starts_with("Very well, 10 is as it was.\n") and answer.ends_with(guess_at_seven)
+  expect after_fives("60\n/forget 9\n/undo") == answer
 }
 
 test "after /undo, a retyped word names the number that she had asked about" {

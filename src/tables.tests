@@ -8,11 +8,10 @@ import ./scripts { fives_notebook, fives_script, guess_at_seven, question_for_si
 
 const short_table = "1\tka\n2\tmi\n"
 
+const a_notebook = "That's a notebook, so I've left it alone.\n"
 const not_just_a_table = "That isn't just a table, so I've left it alone.\n"
 
-fn spared(name: Str) -> Text {
-  "I couldn't write {name}.\nThat's a notebook, so I've left it alone.\n{guess_at_seven}"
-}
+fn spared(name: Str) -> Text { "I couldn't write {name}.\n{a_notebook}{guess_at_seven}" }
 
 // ASCII text in UTF-16, without a byte-order mark.
 fn utf16(text: Str, is_big_endian: Bool) -> List<u8> {
@@ -212,7 +211,6 @@ test "a note is noticed while a table waits for a slow disk" with scenarios {
 test "a table leaves alone a notebook that was saved as UTF-16" with scenarios {
   in_empty_folder(() => {
     hill = "# hill\n1 = ka\n2 = mi\n"
-    a_notebook = "That's a notebook, so I've left it alone.\n"
     (contents, reason) = each(
       (concat([[0xff, 0xfe], utf16(hill, false)]), not_just_a_table),
       (concat([[0xfe, 0xff], utf16(hill, true)]), not_just_a_table),
@@ -241,5 +239,25 @@ test "a table replaces an empty file, or a table that an editor has saved" with 
     write_file("t.tsv", each("", "\u{feff}1\tka\r\n2\tmi", "1\tka\r\n2\tmi\r"))
     expect yan_table("t.tsv") == "I've written 1 name in t.tsv.\n"
     expect read_file("t.tsv") == "1\tyan\n"
+  })
+}
+
+test "a table with a name that begins with = may be taken for a notebook" with scenarios {
+  in_empty_folder(() => {
+    write_file("t.tsv", "1\t=ka\n2\tmi\n")
+    expect yan_table("t.tsv") == "I've written 1 name in t.tsv.\n"
+    expect read_file("t.tsv") == "1\tyan\n"
+
+    (text, reason) = each(
+      ("1\t=ka\n\n2\tmi\n", a_notebook),
+      ("\u{feff}1\t=ka\n2\tmi\n", a_notebook),
+      ("1\t=ka\n2\tmi\nDear Gran,\n", a_notebook),
+      ("1\t=ka\n2\t=mi\n", a_notebook),
+      ("1\t=ka\n2\tmi\tthumb\n", not_just_a_table),
+    )
+
+    write_file("t.tsv", text)
+    expect yan_table("t.tsv") == "I couldn't write t.tsv.\n{reason}"
+    expect read_file("t.tsv") == text
   })
 }

@@ -45,3 +45,14 @@ test "she keeps my units in a notebook that has two of each" with scenarios {
     ]
   })
 }
+
+test "if I only double numbers that could be units, she takes them for units" with scenarios {
+  in_empty_folder(() => {
+    lessons = "9 = vo\n6 = mi su\n18 = mi vo\n"
+    write_file("a.txt", "1 = ka\n2 = mi\n3 = su\n{lessons}")
+    (notebook, typed) = each(("", "ka\nmi\nsu\n{lessons}"), ("a.txt", ""))
+    said = run_command(notebook, input: "{typed}27\n").stdout
+    expect said.contains("\n27 sheep: “su vo”\n")
+    expect said.contains("\nThis language counts by threes and nines.\n")
+  })
+}
