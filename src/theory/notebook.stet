@@ -1,9 +1,11 @@
 // The file that she keeps a language in, and the tables that she writes. No other module opens a
 // file, so no other can get a name from one.
+part replacing
+
 import file_changes { Snapshot }
 import io
 import system
-import ./grammar { Grammar }
+import ./grammar { Grammar, has_bracket }
 import ./page { Page }
 import ./rule { Number, Range }
 import ./sheet
@@ -99,12 +101,6 @@ fn Notebook.replace_with(edit self, contents: [u8]) {
   (@seen, @attempt) = (contents, none)
 }
 
-// Why a table hasn't taken a file's place.
-pub table Spared | reason: Str {
-  notebook       | "That's a notebook, so I've left it alone."
-  not_a_table    | "That isn't just a table, so I've left it alone."
-}
-
 // Writes a table under a name that's free, or in place of an empty file or an earlier table.
 // Returns how many names it has. If that's none, it writes nothing.
 pub fn write_table(name: Str, hers: Notebook?, language: Grammar, numbers: Range) -> Size {
@@ -121,29 +117,13 @@ pub fn write_table(name: Str, hers: Notebook?, language: Grammar, numbers: Range
   // She replaces only what she has read, and found to be just a table and no notebook.
   claim never uses files except [files.read, Snapshot.replace_if_unchanged]
   claim before Snapshot.replace_if_unchanged(expected, _, _, _) {
-    if expected.bytes is some(contents) {
-      sheet.is_table(contents) and not page.is_notebook(contents)
-    }
+    if expected.bytes is some(contents) { is_table(contents) and not could_be_notebook(contents) }
   }
 
   rows = sheet.write(language, numbers)
   if rows.size == 0 { return 0 }
 
   path = system.any_path(name)  // The player typed it, and may keep a table anywhere.
-  if hers is some(book) and is_same_place(path, book.path) { fail Spared.notebook }
-
-  // Reading a pipe or a device might never end.
-  if io.stat(path) is some(stat) and stat.kind is not :file { fail io.error(path, :not_file) }
-
-  found = file_changes.snapshot(path)
-  if found.bytes is some(contents) {
-    if page.is_notebook(contents) { fail Spared.notebook }
-    if not sheet.is_table(contents) { fail Spared.not_a_table }
-  }
-
-  found.replace_if_unchanged(path, rows.text.bytes)
+  replaceable(path, hers).replace_if_unchanged(path, rows.text.bytes)
   rows.size
 }
-
-// Unlike `io.is_same_file`, this works while the file is missing.
-fn is_same_place(a: Path, b: Path) -> Bool { io.is_within(a, b) and io.is_within(b, a) }

@@ -17,7 +17,6 @@ import ../command
 import ./grammar { Grammar, Word }
 import ./learning
 import ./rule { Number, Rule }
-import ./sheet
 
 // She goes on from the first untaught number at or after `gate`.
 pub data Page { notes: List<Text> = [], language: Grammar = Grammar(), gate: Number = 1 }
@@ -109,20 +108,8 @@ fn read_line(bytes: [u8], line: Int) -> Line {
   }
 }
 
-// Whether a file has anything that a notebook keeps, even among lines that would stop her.
-internal fn is_notebook(contents: [u8]) -> Bool {
-  // A file that isn't text may have such lines by chance.
-  if contents.has(0) and contents.utf8() is none { return false }
-
-  lines = contents.lines()
-  if not lines.any(line => is_kept(line)) { return false }
-
-  // In a table, the line for a name that begins with = reads as a word line too.
-  is_table = lines.all(line => sheet.is_row(line)) and not lines.all(line => is_kept(line))
-  not is_table
-}
-
-fn is_kept(line: [u8]) -> Bool {
+// Whether the line is one that a notebook keeps: a word line, a note or her seal.
+internal fn is_kept(line: [u8]) -> Bool {
   // An editor may have saved it in another encoding.
   found = read_line(line.utf8_lossy().bytes, 1) catch _ { return false }
   match found {

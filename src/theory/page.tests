@@ -139,36 +139,3 @@ test "a damaged page is refused, or its rules are hers or come from its words" (
   expect is_intact
     or page.gate == 1 and page.language.rules == learning.rules_for(page.language.words)
 }
-
-test "a file with a word, a note or her seal is a notebook, even if she couldn't open it" {
-  text = each(
-    write([], Grammar(), 7),
-    "1 = ka",
-    "1 = ka\n\u{0}",
-    "1\t= ka\n2\t= mi\n",
-    "1\t= ka\nmi\n",
-    "\u{feff}# hill dialect\r\n",
-    "oops\n 1,000=bel\n",
-    "1 = ka\n1 = mi\n",
-    "1\tka\n2 = mi\n",
-    "1\tka\n# check this one\n",
-  )
-
-  expect is_notebook(text.bytes)
-  expect is_notebook(concat(["5 = f", [0xfc], "nf\n"]))
-}
-
-test "a table isn't a notebook, and nor is a file with nothing of a notebook's" {
-  text = each(
-    "",
-    "\n\n",
-    "shopping",
-    "@echo off\nx = 1\n",
-    "1\tka\n2\t# mi\n3\t@seal su\n4\t4 = lo\n",
-    "1\tka\n2\t=mi\n",
-    "1\t= ka\r\n2\tmi\r\n",
-  )
-
-  expect not is_notebook(text.bytes)
-  expect not is_notebook(concat([[0xff, 0, 0xfe], "\n#\n5=x\n"]))
-}

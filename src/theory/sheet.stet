@@ -1,7 +1,7 @@
 // The text of a table of numbers, for a spreadsheet. Each line has a number, a tab and its name.
 //
 // Its names haven't been read back, so its text stays in this folder.
-import ./grammar { Grammar, has_bracket, max_levels, spoken }
+import ./grammar { Grammar, max_levels, spoken }
 import ./rule { Number, Range, largest }
 
 // It has a line for each of the first `size` numbers that were asked for.
@@ -41,30 +41,4 @@ internal fn write(language: Grammar, numbers: Range) -> Sheet {
   }
 
   sheet
-}
-
-// Whether the line begins as a table's does.
-internal fn is_row(line: [u8]) -> Bool {
-  (digits, name) = line.cut('\t')
-  name is not none and digits.parse_digits(10) is not none
-}
-
-// Whether the file is empty or an earlier table, so that nothing but names would be lost with it.
-internal fn is_table(contents: [u8]) -> Bool {
-  text = contents.utf8() else return false
-
-  // A Windows file that lacks its last line feed may still have the carriage return.
-  text.trim_suffix("\r")
-    .lines()
-    .all(line => line.trim_chars(spacing).is_empty() or is_whole_row(line))
-}
-
-const spacing = ascii_set(" \t")
-
-// Whether the line is a flock size in plain digits, one tab and a name.
-fn is_whole_row(line: Str) -> Bool {
-  (digits, some(name)) = line.cut('\t') else return false
-  if name.trim().is_empty() or has_bracket(name) { return false }
-  if name.chars.any(c => c.is_unsafe_to_print()) { return false }
-  digits.parse_digits(10) is some(number) and number >= 1
 }
