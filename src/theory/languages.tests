@@ -1,4 +1,4 @@
-// Real counting systems, written out independently of the program's rules.
+// Counting systems, written out independently of the program's rules.
 
 const english_small: List<Text> = split_words(
   "one two three four five six seven eight nine ten eleven twelve thirteen fourteen fifteen"
@@ -129,4 +129,15 @@ pub fn yan_tan(n: Int) -> Text {
   if n == 15 { return "bumfit" }
   if n == 20 { return "figgot" }
   "{yan_tan(n % 5)}-a-{yan_tan(n - n % 5)}"
+}
+
+// This one is invented. It counts by fives and 25s, and says 29 as one short of 30, and not as 25
+// and 4.
+pub fn one_short(n: Int) -> Text {
+  if n % 5 == 4 { return "ka to {one_short(n + 1)}" }
+  if n <= 3 { return ["ka", "mi", "su"][n - 1] }
+
+  (unit, word) = if n < 25 { (5, "han") } else { (25, "gro") }
+  if n % unit > 0 { return "{one_short(n - n % unit)} na {one_short(n % unit)}" }
+  if n == unit { word } else { "{one_short(n / unit)} {word}" }
 }

@@ -1,4 +1,4 @@
-import ./languages { english, french, german, japanese, latin, roman, yan_tan }
+import ./languages { english, french, german, japanese, latin, one_short, roman, yan_tan }
 
 // Counts from 1 to `last`, and returns the numbers that she didn't guess.
 fn misses(edit language: Grammar, last: Int, name: fn(Int) -> Text) -> List<Int> {
@@ -64,65 +64,8 @@ test "Latin falls short of a ten, once she has its word" {
   expect language.name(47) == "quadraginta septem"
 }
 
-// It counts by fives and 25s, and says 29 as one short of 30, and not as 25 and 4.
-fn one_short(n: Int) -> Text {
-  if n % 5 == 4 { return "ka to {one_short(n + 1)}" }
-  if n <= 3 { return ["ka", "mi", "su"][n - 1] }
-
-  (unit, word) = if n < 25 { (5, "han") } else { (25, "gro") }
-  if n % unit > 0 { return "{one_short(n - n % unit)} na {one_short(n % unit)}" }
-  if n == unit { word } else { "{one_short(n / unit)} {word}" }
-}
-
 test "a shortfall can be taken from the whole number" {
   expect misses_above(5, 200, one_short) == [6, 9, 10, 24, 25, 29]
-}
-
-test "she gives up on the wrong way to fall short, when it would take many rules" {
-  words = Map.of(List.filled_by(620, at => at + 1), n => (Number(n), Word(one_short(n))))
-  language = Grammar { words, rules: rules_for(words) }
-  expect language.unexplained() == [1, 2, 3, 5, 25] and language.rules.size == 5
-  expect language.name(622) == one_short(622)
-}
-
-// It counts by tens, hundreds and thousands. The last are called "agro" in one dialect, which is so
-// like "gro" that she has no hunch about them at first, and in the other they're multiplied from
-// behind.
-fn thousands(n: Int, is_backward: Bool) -> Text {
-  if n <= 10 {
-    return ["ka", "mi", "su", "lo", "pe", "ru", "ti", "wo", "bi", "ze"][n - 1]
-  }
-
-  top = if is_backward { "tam" } else { "agro" }
-  (unit, word) = if n < 100 { (10, "ze") } else if n < 1000 { (100, "gro") } else { (1000, top) }
-  rest = n % unit
-  if rest > 0 {
-    return "{thousands(n - rest, is_backward)} na {thousands(rest, is_backward)}"
-  }
-
-  if n == unit { return word }
-
-  multiplier = thousands(n / unit, is_backward)
-  if is_backward and unit == 1000 { "{word}-{multiplier}" } else { "{multiplier}-{word}" }
-}
-
-test "in a hurry, she explains all the scattered numbers that she would at leisure" {
-  is_backward = each(false, true)
-  scattered = List.filled_by(180, at => (at % 60 + 2) * 1000 + at * at * 7 % 997 + 1)
-  numbers = List.filled_by(130, at => at + 1) + [1000] + scattered
-  words = Map.of(numbers, n => (Number(n), Word(thousands(n, is_backward))))
-  language = Grammar { words, rules: rules_for(words) }
-
-  // This search starts so far from losing patience that it never does.
-  var leisurely = Search { language: Grammar { words }, strain: -1000 }
-  echoes = Echoes(words)
-  while not leisurely.is_done { leisurely.advance(echoes) }
-  expect leisurely.strain > -1000 + patience
-  expect language.unexplained().filter(number => leisurely.language.explains(number)) == []
-  expect language.name(61_999) == thousands(61_999, is_backward)
-
-  // Only a hunch reaches a multiplier that she hasn't heard.
-  if not is_backward { expect language.name(999_999) == thousands(999_999, false) }
 }
 
 test "a rule goes when the word that it rests on is forgotten" {
@@ -169,7 +112,7 @@ test "the order of the words makes no difference to the rules" (
   })
 
   backward = Map.of_pairs(words.map((number, word) => (number, word)).reversed())
-  expect rules_for(words) == rules_for(backward)
+  expect search.rules_for(words) == search.rules_for(backward)
 }
 
 table Joint | text: Str {
@@ -305,7 +248,7 @@ test "the same multiple of each unit doesn't make her give up the units" (
 
   var played = Grammar {}
   for number in numbers { teach(edit played, number, ladder.name(number)) }
-  for language in [played, Grammar { ..played, rules: rules_for(played.words) }] {
+  for language in [played, Grammar { ..played, rules: search.rules_for(played.words) }] {
     expect language.units() == units
     for unit in units {
       for multiple in 2..=most {

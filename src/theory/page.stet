@@ -15,8 +15,8 @@ import fnv
 import json
 import ../command
 import ./grammar { Grammar, Word }
-import ./learning
 import ./rule { Number, Rule }
+import ./search
 
 // She goes on from the first untaught number at or after `gate`.
 pub data Page { notes: List<Text> = [], language: Grammar = Grammar(), gate: Number = 1 }
@@ -61,7 +61,7 @@ internal fn read(contents: [u8]) -> Page {
     page.gate = gate
     page.language.rules = rules
   } else {
-    page.language.rules = learning.rules_for(page.language.words)
+    page.language.rules = search.rules_for(page.language.words)
   }
 
   page

@@ -123,7 +123,7 @@ test "after any change to the words or to her lines, she thinks again from the w
   text = join_lines(lines)
   page = read(text.bytes)
   expect page == read(without_hers(text).bytes)
-  expect page.gate == 1 and page.language.rules == learning.rules_for(page.language.words)
+  expect page.gate == 1 and page.language.rules == search.rules_for(page.language.words)
 }
 
 test "a damaged page is refused, or its rules are hers or come from its words" (
@@ -137,5 +137,5 @@ test "a damaged page is refused, or its rules are hers or come from its words" (
   page = read(bytes) catch BadLine { .. } { return }
   is_intact = page.language == bold_fives() and page.gate == 31
   expect is_intact
-    or page.gate == 1 and page.language.rules == learning.rules_for(page.language.words)
+    or page.gate == 1 and page.language.rules == search.rules_for(page.language.words)
 }
