@@ -35,11 +35,11 @@ test "in a hurry, she explains all the scattered numbers that she would at leisu
   words = Map.of(numbers, n => (Number(n), Word(thousands(n, is_backward))))
   language = Grammar { words, rules: rules_for(words) }
 
-  // This search starts so far from losing patience that it never does.
-  var leisurely = Search { language: Grammar { words }, strain: -1000 }
+  // The plain search never hurries, though it's strained enough that she would.
+  var leisurely = Search { language: Grammar { words } }, strain = 0
   echoes = Echoes(words)
-  while not leisurely.is_done { leisurely.advance(echoes) }
-  expect leisurely.strain > -1000 + patience
+  while not leisurely.is_done { strain += leisurely.advance(echoes).strain() }
+  expect strain > patience
   expect language.unexplained().filter(number => leisurely.language.explains(number)) == []
   expect language.name(61_999) == thousands(61_999, is_backward)
 
