@@ -1,3 +1,4 @@
+import ./rule { Wording, largest }
 import ./samples { fives, sums_of_five }
 
 // The rules that are proposed when these words are taught after those for 1 to 5.

@@ -1,7 +1,7 @@
 // Rules that no word has shown yet. When a new unit turns up, she expects it to behave as the one
 // below it does.
-import ./clues
 import ./grammar { Grammar }
+import ./patterns
 import ./rule { Number, Operation, Range, Rule, Wording, largest }
 
 pub fn add_hunches(edit language: Grammar) {
@@ -67,12 +67,12 @@ fn product_hunches(language: Grammar, unit: Number) -> List<Rule> {
 fn wording_around_one(language: Grammar, unit: Number) -> Wording? {
   one = try language.name(1)
   word = try language.name(unit)
-  if word.strip_prefix(one) is some(after) and clues.starts_with_gap(after) {
+  if word.strip_prefix(one) is some(after) and patterns.starts_with_gap(after) {
     return Wording { first: :small, after }
   }
 
   before = try word.strip_suffix(one)
-  if clues.ends_with_gap(before) { Wording { before, first: :small } } else { none }
+  if patterns.ends_with_gap(before) { Wording { before, first: :small } } else { none }
 }
 
 fn sum_hunches(language: Grammar, unit: Number) -> List<Rule> {

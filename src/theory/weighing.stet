@@ -1,8 +1,8 @@
 // Weighs the rules that are proposed, to find the best one to add.
-import ./clues { Proposal }
 import ./grammar { Grammar }
 import ./rule { Number, Rule }
 import ./tally { Tally }
+import ./widening { Proposal }
 
 // Why one rule is better than another. Earlier fields count for more, and larger values are better.
 pub data Merit {
