@@ -4,7 +4,7 @@ import ./grammar { Grammar }
 import ./patterns
 import ./rule { Number }
 import ./units
-import ./widening { Proposal }
+import ./widening { Proposal, Widener }
 
 // `unexplained` has to be in order.
 pub fn proposals(language: Grammar, echoes: Echoes, unexplained: [Number]) -> List<Proposal> {
@@ -13,6 +13,6 @@ pub fn proposals(language: Grammar, echoes: Echoes, unexplained: [Number]) -> Li
 
   // A tie between rules goes to the one that she came upon first.
   fits.sort_by_int(fit => fit.witnesses[0].order)
-  taught = language.taught()
-  fits.flat_map(fit => widening.generalize(language, taught, fit))
+  widener = Widener(language)
+  fits.flat_map(fit => widener.widen(fit))
 }

@@ -2,7 +2,7 @@
 //
 // The text of a name is `internal`. Code outside this folder can only get it from a Speech, which
 // reads it back, so add no `pub` function or field here that gives one out.
-import ./rule { Number, Parts, Rule }
+import ./rule { Number, Operation, Parts, Rule }
 
 // Rules can send her round in a circle, as in "9 is 10 − 1" with "10 is 9 + 1", so she gives up at
 // this depth. The largest number needs about 130 levels in a language that counts by twos.
@@ -187,6 +187,10 @@ pub fn Grammar.unexplained(self) -> List<Number> {
 
 // The numbers that she counts by, in order.
 pub fn Grammar.units(self) -> List<Number> { Set.of(@rules.map(each => each.unit)).keys().sorted() }
+
+pub fn Grammar.has_rule(self, operation: Operation, unit: Number) -> Bool {
+  @rules.any(each => each.operation == operation and each.unit == unit)
+}
 
 // The word that was taught for the number.
 pub spec fn lesson(language: Grammar, number: Number) -> Word? { language.words.get(number) }

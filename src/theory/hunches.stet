@@ -2,7 +2,7 @@
 // below it does.
 import ./grammar { Grammar }
 import ./patterns
-import ./rule { Number, Operation, Range, Rule, Wording, largest }
+import ./rule { Number, Range, Rule, Wording, largest }
 
 pub fn add_hunches(edit language: Grammar) {
   var numbers = Set.of(language.unexplained())
@@ -11,16 +11,12 @@ pub fn add_hunches(edit language: Grammar) {
     is_unit = language.rules.any(each => each.unit == number)
     if number == 1 or not (is_unit or looks_like_unit(language, number)) { continue }
 
-    if not has_rule(language, :times, number) {
+    if not language.has_rule(:times, number) {
       adopt(edit language, product_hunches(language, number))
     }
 
-    if not has_rule(language, :plus, number) { adopt(edit language, sum_hunches(language, number)) }
+    if not language.has_rule(:plus, number) { adopt(edit language, sum_hunches(language, number)) }
   }
-}
-
-fn has_rule(language: Grammar, operation: Operation, unit: Number) -> Bool {
-  language.rules.any(each => each.operation == operation and each.unit == unit)
 }
 
 // The rules of the largest unit that's below this number.

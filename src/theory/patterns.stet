@@ -17,7 +17,7 @@ pub fn find(language: Grammar, echoes: Echoes, numbers: [Number]) -> Map<Pattern
   for number in numbers {
     word = language.words.get(number) else panic("only taught numbers are examined")
     for (pattern, parts) in patterns_in(language, number, word, echoes.hear(language, number)) {
-      witness = Witness { parts, is_plain: is_plain(pattern.wording, word), order }
+      witness = Witness { parts, is_plain: shows_both_parts(pattern.wording, word), order }
       patterns.get_or_insert(pattern, []).push(witness)
       order += 1
     }
@@ -115,7 +115,7 @@ fn wordings(word: Str, first: Role, name: Str, other_name: Text?) -> List<Wordin
 
 // A short name can turn up inside a longer word by chance. One word is enough to go on only if it
 // has both parts, and they stand apart or make up most of it.
-fn is_plain(wording: Wording, word: Str) -> Bool {
+fn shows_both_parts(wording: Wording, word: Str) -> Bool {
   between = wording.between else return false
   stands_apart = starts_with_gap(between) and ends_with_gap(between)
   stands_apart or wording.filler_size() * 2 < word.size

@@ -11,15 +11,21 @@ pub data Proposal {
   is_bold: Bool,          // whether it reaches as far as its pattern sensibly can
 }
 
+// `taught` is `language.taught()`. That sorts every lesson, so it's done once, and not for each
+// fit.
+pub type Widener { language: read Grammar, taught: List<Number> }
+
+pub fn Widener.new(language: Grammar) -> Widener { Widener { language, taught: language.taught() } }
+
 // Turns a pattern into rules: one that reaches as far as it sensibly can, and narrower ones that
 // keep to the cases that have been seen.
-pub fn generalize(language: Grammar, taught: [Number], fit: Fit) -> List<Proposal> {
+pub fn Widener.widen(self, fit: Fit) -> List<Proposal> {
   Fit { pattern, unit, witnesses } = fit
   Pattern { operation, wording, unspoken } = pattern
-  is_plain = witnesses.any(witness => witness.is_plain)
+  has_plain_witness = witnesses.any(witness => witness.is_plain)
   seen_bigs = span(witnesses.map(witness => witness.parts.big))
   seen_smalls = span(witnesses.map(witness => witness.parts.small))
-  var bigs: List<Range> = [wide_bigs(language, taught, pattern, unit, seen_bigs)]
+  var bigs: List<Range> = [@wide_bigs(pattern, unit, seen_bigs)]
   var smalls: List<Range> = [wide_smalls(operation, unit, seen_smalls)]
   if operation is :plus | :minus { bigs.push_unique(seen_bigs) }
   if operation is :plus {
@@ -38,7 +44,7 @@ pub fn generalize(language: Grammar, taught: [Number], fit: Fit) -> List<Proposa
       found.push(Proposal {
         rule: Rule { operation, unit, bigs: big_range, smalls: small_range, wording },
         witnesses: witnesses.size,
-        witnesses_needed: if is_plain and is_bold { 1 } else { 2 },
+        witnesses_needed: if has_plain_witness and is_bold { 1 } else { 2 },
         is_bold,
       })
     }
@@ -52,45 +58,40 @@ fn span(numbers: [Number]) -> Range {
   Range { low, high }
 }
 
-fn wide_bigs(
-  language: Grammar,
-  taught: [Number],
-  pattern: Pattern,
-  unit: Number,
-  seen: Range,
-) -> Range {
+fn Widener.wide_bigs(self, pattern: Pattern, unit: Number, seen: Range) -> Range {
   match pattern.operation {
     :times => Range.only(unit)
 
     // She will repeat a word twice as often as she has heard it repeated.
     :again => Range { low: unit, high: Number(seen.high.saturating_mul(2).saturating_add(unit)) }
 
-    // The rule reaches back to the unit, unless the numbers there are known to go another way.
+    // The rule reaches back to the unit, unless a lesson holds it back.
     :plus | :minus => {
-      is_late = seen.low > unit and starts_otherwise(language, taught, pattern, unit, seen.low)
+      is_late = seen.low > unit and @is_held_back(pattern, unit, seen.low)
       Range { low: if is_late { seen.low } else { unit }, high: largest }
     }
   }
 }
 
-// Whether the pattern would build a taught number from a big part below this one, where it can't be
-// trusted. It can if she multiplies the unit and the word fits, though another rule explains it.
-fn starts_otherwise(
-  language: Grammar,
-  taught: [Number],
-  pattern: Pattern,
-  unit: Number,
-  big: Number,
-) -> Bool {
-  is_multiplied = language.rules.any(each => each.operation is :times and each.unit == unit)
+// Whether a lesson keeps a sum or a shortfall from covering big parts below `lowest_big`. A rule
+// from "twenty-one" could reach back to ten, and would then cover 11, but that was taught as
+// "eleven". So the rule starts at twenty.
+//
+// Any lesson that the longer reach would cover holds the rule back, with one exception. If she
+// multiplies the unit, she trusts it, and overlooks a lesson that's worded just as the pattern
+// would word it. Such a word isn't among the witnesses when another rule already explains it.
+fn Widener.is_held_back(self, pattern: Pattern, unit: Number, lowest_big: Number) -> Bool {
+  is_multiplied = @language.has_rule(:times, unit)
 
   // She looks downward, since there may be thousands of numbers below the unit.
-  for at in reverse 0..taught.partition_point(number => number < big) {
-    parts = pattern.operation.split(taught[at], unit) else continue
-    if parts.big >= big { continue }
-    if not is_multiplied or worded(language, pattern.wording, parts) != language.name(taught[at]) {
-      return true
-    }
+  for at in reverse 0..@taught.partition_point(number => number < lowest_big) {
+    number = @taught[at]
+    parts = pattern.operation.split(number, unit) else continue
+    if parts.big >= lowest_big { continue }
+
+    is_overlooked =
+      is_multiplied and worded(@language, pattern.wording, parts) == @language.name(number)
+    if not is_overlooked { return true }
   }
 
   false
