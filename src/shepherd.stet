@@ -100,6 +100,34 @@ pub fn Shepherd.hear(edit self, line: [u8]) -> Text {
 // Whether she has a notebook that lacks her latest change.
 pub fn Shepherd.is_behind(self) -> Bool { @notebook is some(book) and book.is_behind }
 
+// What becomes of her errand, and so of her question about it, once she has obeyed an order.
+type ErrandAfter =
+  | pursued  // She says its number if she now can, and that ends it. Otherwise she asks on.
+  | dropped  // She goes back to the gate.
+  | left     // It's as the order left it, and still lacks its word.
+
+// When an order is written down in her notebook. Apart from this, /save writes a new one, and /quit
+// catches up if she's behind.
+type Written =
+  | always      // This is for /gate, which the history doesn't have.
+  | if_changed  // It added a change to the history or took one back, even one that altered nothing.
+  | not_written
+
+data Aftermath { errand: ErrandAfter, written: Written }
+
+// Three orders also set the errand themselves. A number to say begins one, /undo brings back the
+// one that she had then, and Enter gives one up if she has nothing to offer.
+table aftermath(order: Command) -> Aftermath {
+  :agree or :answer(_) or :teach(_, _)  => Aftermath { errand: :pursued, written: :if_changed }
+  :say(_)                               => Aftermath { errand: :pursued, written: :not_written }
+  :undo                                 => Aftermath { errand: :left, written: :if_changed }
+  :help or :save(_)                     => Aftermath { errand: :left, written: :not_written }
+  :forget(_)                            => Aftermath { errand: :dropped, written: :if_changed }
+  :gate(_)                              => Aftermath { errand: :dropped, written: :always }
+  :read(_) or :count or :tabulate(_, _) => Aftermath { errand: :dropped, written: :not_written }
+  :grammar or :rhyme or :quit           => Aftermath { errand: :dropped, written: :not_written }
+}
+
 // Obeys the order, and writes down any change that it makes.
 fn Shepherd.respond(edit self, edit speech: Speech, order: Command) {
   // Whatever changes her language or the gate is written down, or she has tried and is behind.
@@ -122,7 +150,11 @@ fn Shepherd.respond(edit self, edit speech: Speech, order: Command) {
 
   changes = @history.size
   @obey(edit speech, order)
-  if order is :gate(_) or @history.size != changes { @write_down(edit speech) }
+  match aftermath(order).written {
+    :always => @write_down(edit speech)
+    :if_changed => if @history.size != changes { @write_down(edit speech) }
+    :not_written => {}
+  }
 }
 
 fn Shepherd.write_down(edit self, edit speech: Speech) {
@@ -173,10 +205,6 @@ fn Shepherd.obey(edit self, edit speech: Speech, order: Command) {
   // Only /quit ends the game.
   claim @has_left == (old @has_left or order is :quit)
 
-  if order is :read(_) | :gate(_) | :count | :tabulate(_, _) | :grammar | :rhyme | :quit {
-    @errand = none
-  }
-
   match order {
     :agree => @agree(edit speech)
     :answer(word) => {
@@ -189,11 +217,8 @@ fn Shepherd.obey(edit self, edit speech: Speech, order: Command) {
     :say(number) => @errand = number
     :read(word) => @read(edit speech, word)
     :gate(number) => @gate = @untaught_from(number)
-    :forget(number) => {
-      @forget(edit speech, number)
-      @errand = none  // This comes last, so that /undo can bring the errand back.
-    }
-    :undo => return @undo(edit speech)  // Any errand that it leaves still lacks its word.
+    :forget(number) => @forget(edit speech, number)
+    :undo => @undo(edit speech)
     :save(name) => @save(edit speech, name)
     :help => speech.say(command.help)
     :count => @count_ahead(edit speech)
@@ -203,6 +228,15 @@ fn Shepherd.obey(edit self, edit speech: Speech, order: Command) {
     :quit => @leave(edit speech)
   }
 
+  // This comes last, so that the history has the errand for /undo to bring back.
+  match aftermath(order).errand {
+    :pursued => @pursue_errand(edit speech)
+    :dropped => @errand = none
+    :left => {}
+  }
+}
+
+fn Shepherd.pursue_errand(edit self, edit speech: Speech) {
   if @errand is some(number) and speech.name(@language, number) is some(name) {
     speech.say("{number.with_noun("sheep", "sheep")}: “{name}”")
     @errand = none
