@@ -50,7 +50,8 @@
 - A fresh word for a round number, above the regular ones, is taken for a new unit. On a hunch, she
   adds to it and multiplies it as she does the unit below.
 - If the same number multiplies several larger ones that have words of their own, those are the
-  units, unless two of them share no factor above three, and neither divides a larger one.
+  units. She takes it for doubling or trebling only if two of them share no factor above three, and
+  neither divides a larger one.
 - She asks for a word when a multiplier would reach its own unit (five fives), and offers to pile up
   the old word. Accepting that changes just the one rule. Nothing is then out of reach in a language
   whose rules name every number below that one.
